@@ -1,0 +1,19 @@
+# Notes
+
+## Open questions
+SPEC.md is silent on these. Each has the answer that the program gives today.
+
+- **Does the inspection come before the closing or after it?** After, in the order that SPEC.md lists the steps. Every set has all three steps. There's no "OK to close" step.
+- **What counts as an inspector's own work?** The set's opening, its closing, and any job that was signed behind that opening. That's the strictest reading, so a hangar's only inspector shouldn't sign work.
+- **A panel is closed but not yet inspected, and a new job needs it. Is that inspection needless?** No. Every closing is inspected, and the fresh opening waits until it has been.
+- **Does a deferred or moved job count as unfinished?** Not in the visit that it has left. It no longer keeps that visit's panels open, and it gets steps again when it's resumed or arrives in another visit.
+- **Can two visits of one aircraft work behind the same panel at once?** No. Each has its own steps, and the second opening waits until the first set has been inspected. If two visits wait for each other's panels, a planner moves or defers one of the jobs.
+
+## Rules that must always hold
+1. A panel that has been opened always has a closing task, even if every job behind it is canceled.
+2. A panel can't be signed closed while a job needing it is unfinished.
+3. A signed step, or a signed job, is never deleted or changed.
+4. Nobody inspects their own work.
+5. Every planned job has steps for each of its panels. A visit's jobs share one set for a panel, and an unsigned set that no job needs is removed.
+6. Work is signed in the order that it can be done: the opening, the jobs, the closing, and then the inspection.
+7. Only planners plan, only mechanics and inspectors sign work, and only inspectors inspect.
