@@ -18,14 +18,24 @@ pub Role is Row
 // The admin manages the accounts, and has none. So the admin can neither plan nor sign.
 const admin_id: Str = "admin"
 pub const admin_rank = 1
+const account_rank = 0
 
-// The admin's token is a setting.
+data TokenOwner is Row { id: Int }
+
+// The admin's token is a setting. Every other is stored, as its hash.
 pub fn sign_in(request: http.SignInRequest, admin_token: keys.Key) -> auth.SignIn<Text> {
   proof = auth.verify_key("ADMIN_TOKEN", request.bearer(), admin_token) catch e {
     return auth.key_unavailable(e)
   }
 
-  auth.by_proof_lookup(proof, _ => :found(copy admin_id, admin_rank))
+  if proof is not none {
+    return auth.by_proof_lookup(proof, _ => :found(copy admin_id, admin_rank))
+  }
+
+  auth.by_hash(request.bearer(), hash => {
+    owner = Accounts.whole().find_by_token<TokenOwner>("token_hash", hash) else return :unknown
+    :found("{owner.id}", account_rank)
+  })
 }
 
 // ## Tables
@@ -38,4 +48,5 @@ pub Accounts is row_ids.Table {
   fn column() -> row_ids.Column { Accounts.whole().ids_in("id") }
 }
 
+pub fn accounts() -> sql.Rows<Accounts> { Accounts.rows().read_only() }
 pub fn accounts_for(_: Staff<Text>) -> sql.Writable<Accounts, sql.Everyone> { Accounts.rows() }

@@ -1,14 +1,24 @@
-// The admin gives each person an account.
+// The admin gives each person an account. None is ever deleted, since signatures name them.
 import error
 import json { Json }
 import sql { Row }
-import server/db { Tx }
-import server/http { Created, Staff }
+import server/auth
+import server/db { Page, Tx }
+import server/http { Created, SignedIn, Staff }
+import server/owned
 import server/row_ids { Id }
 import server/verbs { Verbs }
 import ./access { Accounts, Role }
 
-pub fn add_routes(edit router: http.Router<Text>) { router.change("POST /accounts", add_account) }
+pub fn add_routes(edit router: http.Router<Text>) {
+  router.change("POST /accounts", add_account)
+  router.read("GET /accounts", list_accounts)
+  router.change("PATCH /accounts/:id", change_role)
+
+  // A token is never stored, so a retry can't be sent the same one. It gets a new one.
+  router.change("POST /accounts/:id/token", replace_token, key: :ignored)
+  router.change("DELETE /accounts/:id/token", revoke_token)
+}
 
 type Name = Text where 1 <= it.char_count() <= 100
 
@@ -21,4 +31,31 @@ fn add_account(admin: Staff<Text>, edit tx: Tx, new: NewAccount) -> Created<Acco
     on conflict (name) do nothing returning id, name, role
     """)
   Created(added else fail error.conflict("Another account has that name.", code: "name_taken"))
+}
+
+fn list_accounts(_: SignedIn<Text>, paging: owned.Wanted<100>) -> Page<Account> {
+  db.page<Account>(access.accounts(), "id", paging.page())
+}
+
+data NewRole is Json { role: Role }
+
+// A mechanic who becomes an inspector keeps their account, so their earlier work is still theirs.
+fn change_role(admin: Staff<Text>, edit tx: Tx, id: Int, new: NewRole) -> Account {
+  error.found(tx.execute_one<Account>("""
+    update {access.accounts_for(admin)} set role = {new.role} where id = {id}
+    returning id, name, role
+    """))
+}
+
+// The account's last token stops working.
+fn replace_token(admin: Staff<Text>, edit tx: Tx, id: Int) -> http.Response {
+  token = auth.new_token()
+  tx.must_change(
+    "update {access.accounts_for(admin)} set token_hash = {token.hash} where id = {id}"
+  )
+  http.json_with_token(201, "token", token)
+}
+
+fn revoke_token(admin: Staff<Text>, edit tx: Tx, id: Int) {
+  tx.must_change("update {access.accounts_for(admin)} set token_hash = null where id = {id}")
 }
