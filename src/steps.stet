@@ -1,0 +1,175 @@
+// The rules for a panel's steps, as plain functions. planning.stet and signing.stet read the facts
+// from the database, and save what these decide.
+import json { Json }
+import sql { Row }
+
+pub type Step = opening | closing | inspection
+pub Step is Json
+
+pub data Signature { by: Int, at: Moment }
+
+// The steps for having a panel off once, which all of a visit's jobs behind it share. The three are
+// one record, so there can't be an opening without its closing.
+pub data StepSet {
+  id: Int,
+  visit_id: Int,
+  panel: Text,
+  opened_by: Int? = none,
+  opened_at: Moment? = none,
+  closed_by: Int? = none,
+  closed_at: Moment? = none,
+  inspected_by: Int? = none,
+  inspected_at: Moment? = none,
+}
+
+pub StepSet is Row
+
+// Who signed the step, and when.
+pub fn StepSet.signed(self, step: Step) -> (Int?, Moment?) {
+  match step {
+    :opening => (@opened_by, @opened_at)
+    :closing => (@closed_by, @closed_at)
+    :inspection => (@inspected_by, @inspected_at)
+  }
+}
+
+// The step that's next to be signed.
+pub fn StepSet.next_step(self) -> Step? {
+  if @opened_by is none { return :opening }
+  if @closed_by is none { return :closing }
+  if @inspected_by is none { return :inspection }
+  none
+}
+
+pub fn StepSet.is_open(self) -> Bool {
+  claim result == (@opened_by is not none and @closed_by is none)
+
+  @next_step() == :closing
+}
+
+// ## Planning
+
+// The set that a new job behind `panel` joins. If there's none, the job needs a fresh opening.
+pub fn set_to_join(sets: [StepSet], panel: Str) -> StepSet? {
+  claim (result is none) == every set in sets { set.panel != panel or set.closed_by is not none }
+
+  // A job never relies on a panel that has been closed again, or on another panel.
+  claim if result is some(set) {
+    sets.has(set) and set.panel == panel and set.closed_by is none
+  }
+
+  sets.first_where(set => set.panel == panel and set.closed_by is none)
+}
+
+// The sets to remove after a job has left them. `needed` has the ids of those that still have a
+// job.
+pub fn needless(sets: [StepSet], needed: [Int]) -> List<StepSet> {
+  claim every set in sets {
+    if set.opened_by is none and not needed.has(set.id) { result.has(set) }
+  }
+
+  // An opened panel keeps its closing, and no job loses its steps.
+  claim every set in result {
+    sets.has(set) and set.opened_by is none and not needed.has(set.id)
+  }
+
+  sets.filter(set => set.next_step() == :opening and not needed.has(set.id))
+}
+
+// ## Signing
+
+// What a signature depends on, beyond the set itself.
+pub data Facts {
+  // The visit that has opened this panel of the aircraft, and hasn't had it inspected yet.
+  panel_held_by: Int?,
+  unfinished_jobs: Int,
+  // Everyone who has signed one of the set's jobs.
+  job_signers: List<Int>,
+}
+
+pub type Refusal =
+  | already_signed
+  | out_of_order(Step)
+  | panel_held(Int)
+  | jobs_unfinished(Int)
+  | own_work
+
+// Nothing is signed before the step that comes ahead of it.
+spec fn is_in_order(set: StepSet) -> Bool {
+  (set.closed_by is none or set.opened_by is not none)
+    and (set.inspected_by is none or set.closed_by is not none)
+}
+
+spec fn is_allowed(set: StepSet, step: Step, signer: Int, facts: Facts) -> Bool {
+  match step {
+    :opening => set.opened_by is none and facts.panel_held_by is none
+    :closing => set.opened_by is not none and set.closed_by is none and facts.unfinished_jobs == 0
+    :inspection => set.closed_by is not none
+      and set.inspected_by is none
+      and set.opened_by != signer
+      and set.closed_by != signer
+      and not facts.job_signers.has(signer)
+  }
+}
+
+// Returns the set with one more step signed.
+pub fn sign(set: StepSet, step: Step, signature: Signature, facts: Facts) -> StepSet {
+  claim if is_in_order(set) { succeeds == is_allowed(set, step, signature.by, facts) }
+  claim if succeeds {
+    result == match step {
+      :opening => StepSet { ..set, opened_by: signature.by, opened_at: signature.at }
+      :closing => StepSet { ..set, closed_by: signature.by, closed_at: signature.at }
+      :inspection => StepSet { ..set, inspected_by: signature.by, inspected_at: signature.at }
+    }
+  }
+
+  // No step is skipped.
+  claim if succeeds and is_in_order(set) { is_in_order(result) }
+
+  // No signature is lost or replaced.
+  claim if succeeds and set.opened_by is not none {
+    result.opened_by == set.opened_by and result.opened_at == set.opened_at
+  }
+
+  claim if succeeds and set.closed_by is not none {
+    result.closed_by == set.closed_by and result.closed_at == set.closed_at
+  }
+
+  claim if succeeds and set.inspected_by is not none {
+    result.inspected_by == set.inspected_by and result.inspected_at == set.inspected_at
+  }
+
+  // A panel is never closed over unfinished work.
+  claim if succeeds and facts.unfinished_jobs > 0 { result.closed_by == set.closed_by }
+
+  // Nobody inspects their own work.
+  claim if succeeds and set.inspected_by is none and result.inspected_by is some(inspector) {
+    result.opened_by != inspector
+      and result.closed_by != inspector
+      and not facts.job_signers.has(inspector)
+  }
+
+  (signer, _) = set.signed(step)
+  if signer is not none { fail Refusal.already_signed }
+  next = set.next_step() else fail Refusal.already_signed
+  if step != next { fail Refusal.out_of_order(next) }
+
+  Signature { by, at } = signature
+  match step {
+    :opening => {
+      if facts.panel_held_by is some(visit_id) { fail Refusal.panel_held(visit_id) }
+      StepSet { ..set, opened_by: by, opened_at: at }
+    }
+    :closing => {
+      if facts.unfinished_jobs != 0 { fail Refusal.jobs_unfinished(facts.unfinished_jobs) }
+      StepSet { ..set, closed_by: by, closed_at: at }
+    }
+    :inspection => {
+      if set.opened_by == by or set.closed_by == by or facts.job_signers.has(by) {
+        fail Refusal.own_work
+      }
+
+      StepSet { ..set, inspected_by: by, inspected_at: at }
+    }
+  }
+}

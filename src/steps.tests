@@ -1,0 +1,49 @@
+const mo = 1
+const meg = 2
+const ida = 3
+
+fn by(signer: Int) -> Signature { Signature { by: signer, at: Moment.epoch() } }
+
+fn clear() -> Facts {
+  Facts { panel_held_by: none, unfinished_jobs: 0, job_signers: [] }
+}
+
+fn planned() -> StepSet { StepSet { id: 1, visit_id: 1, panel: "191AL" } }
+fn opened() -> StepSet { sign(planned(), :opening, by(mo), clear()) }
+fn closed() -> StepSet { sign(opened(), :closing, by(meg), clear()) }
+
+test "a job joins its panel's set until that is closed" {
+  expect set_to_join([], "191AL") is none
+  expect set_to_join([planned()], "191AR") is none
+  expect set_to_join([opened()], "191AL") == opened()
+  expect set_to_join([closed()], "191AL") is none
+  expect set_to_join([closed(), planned()], "191AL") == planned()
+}
+
+test "only an unopened set with no jobs is needless" {
+  expect needless([planned()], []) == [planned()]
+  expect needless([planned()], [1]).is_empty()
+  expect needless([opened(), closed()], []).is_empty()
+}
+
+test "steps are signed once each, in order" {
+  expect sign(planned(), :closing, by(mo), clear()) fails :out_of_order(:opening)
+  expect sign(opened(), :inspection, by(ida), clear()) fails :out_of_order(:closing)
+  expect sign(opened(), :opening, by(meg), clear()) fails :already_signed
+  expect sign(closed(), :inspection, by(ida), clear()).next_step() is none
+}
+
+test "each step is refused for its own reason" {
+  expect sign(planned(), :opening, by(mo), Facts { ..clear(), panel_held_by: 7 }) fails :panel_held(
+    7
+  )
+  expect sign(opened(), :closing, by(mo), Facts {
+    ..clear(),
+    unfinished_jobs: 2,
+  }) fails :jobs_unfinished(2)
+
+  expect sign(closed(), :inspection, by(each(mo, meg, ida)), Facts {
+    ..clear(),
+    job_signers: [ida],
+  }) fails :own_work
+}
