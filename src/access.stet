@@ -1,13 +1,16 @@
 // Who is calling, and which tables they may change. The whole hangar shares its data, so anyone who
 // is signed in may read it.
 
+import error
 import json { Json }
 import keys
 import sql { Row }
 import server/auth
-import server/http { Staff }
+import server/db { Tx }
+import server/http { SignedIn, Staff }
 import server/row_ids { Id }
 import server/tables
+import server/verbs
 
 // ## Callers
 
@@ -38,6 +41,27 @@ pub fn sign_in(request: http.SignInRequest, admin_token: keys.Key) -> auth.SignI
   })
 }
 
+// Returns the caller's account, or fails with 403. The admin can change a role at any time, so it's
+// read in the request's own transaction.
+fn account_with_role(edit tx: Tx, caller: SignedIn<Text>, allowed: [Role]) -> Int {
+  if caller.id.to_int() is some(id)
+      and tx.one<Role>("select role from {accounts()} where id = {id}") is some(role)
+      and allowed.has(role) {
+    return id
+  }
+
+  fail error.forbidden("Your role doesn't allow that.")
+}
+
+pub check Planner { pub readonly id: Int }
+
+pub Planner is verbs.Caller<Text> {
+  checks = ["planner"]
+  fn admit(take by: SignedIn<Text>, _given: (), edit tx: Tx) -> Planner {
+    Planner { id: account_with_role(edit tx, by, [:planner]) }
+  }
+}
+
 // ## Tables
 
 pub type Accounts {}
@@ -50,3 +74,13 @@ pub Accounts is row_ids.Table {
 
 pub fn accounts() -> sql.Rows<Accounts> { Accounts.rows().read_only() }
 pub fn accounts_for(_: Staff<Text>) -> sql.Writable<Accounts, sql.Everyone> { Accounts.rows() }
+
+pub type Templates {}
+Templates is tables.Shared { name = "template" }
+
+pub Templates is row_ids.Table {
+  fn column() -> row_ids.Column { Templates.whole().ids_in("code") }
+}
+
+pub fn templates() -> sql.Rows<Templates> { Templates.rows().read_only() }
+pub fn templates_for(_: Planner) -> sql.Writable<Templates, sql.Everyone> { Templates.rows() }

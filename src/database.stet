@@ -20,5 +20,9 @@ pub Migrations is db.Schema {
           token_hash bytea unique)
         """,
     ),
+    db.step(
+      "create_template",
+      "create table template (code text primary key, title text not null, panels text[] not null)",
+    ),
   ]
 }

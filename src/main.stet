@@ -10,9 +10,11 @@ import server/http
 import ./access
 import ./accounts
 import ./database
+import ./templates
 
 fn add_routes(edit router: http.Router<Text>) {
   accounts.add_routes(edit router)
+  templates.add_routes(edit router)
   router.health("/healthz", () => true)
 }
 

@@ -30,6 +30,10 @@ pub fn add_person(name: Str, role: Role) -> TestClient {
   with_token(name, admin().post("/accounts/{id}/token", "").text_at("token"))
 }
 
+pub fn put_template(planner: TestClient, code: Str, panels: [Str]) -> Reply {
+  planner.put("/templates/{code}", json.object().put("title", code).put("panels", panels).finish())
+}
+
 // The code of a 409.
 pub fn refusal(reply: Reply) -> Text {
   expect reply.status() == 409
