@@ -84,3 +84,18 @@ pub Templates is row_ids.Table {
 
 pub fn templates() -> sql.Rows<Templates> { Templates.rows().read_only() }
 pub fn templates_for(_: Planner) -> sql.Writable<Templates, sql.Everyone> { Templates.rows() }
+
+pub type Visits {}
+
+Visits is tables.Shared {
+  name = "visit"
+  fixed = ["aircraft"]
+}
+
+pub Visits is row_ids.Table {
+  Key = Int
+  fn column() -> row_ids.Column { Visits.whole().ids_in("id") }
+}
+
+pub fn visits() -> sql.Rows<Visits> { Visits.rows().read_only() }
+pub fn visits_for(_: Planner) -> sql.Writable<Visits, sql.Everyone> { Visits.rows() }

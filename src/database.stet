@@ -24,5 +24,15 @@ pub Migrations is db.Schema {
       "create_template",
       "create table template (code text primary key, title text not null, panels text[] not null)",
     ),
+    db.step(
+      "create_visit",
+      """
+        create table visit (
+          id bigserial primary key,
+          aircraft text not null,
+          title text not null,
+          unique (aircraft, id))
+        """,
+    ),
   ]
 }

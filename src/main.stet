@@ -10,11 +10,13 @@ import server/http
 import ./access
 import ./accounts
 import ./database
+import ./visits
 import ./templates
 
 fn add_routes(edit router: http.Router<Text>) {
   accounts.add_routes(edit router)
   templates.add_routes(edit router)
+  visits.add_routes(edit router)
   router.health("/healthz", () => true)
 }
 

@@ -34,6 +34,11 @@ pub fn put_template(planner: TestClient, code: Str, panels: [Str]) -> Reply {
   planner.put("/templates/{code}", json.object().put("title", code).put("panels", panels).finish())
 }
 
+pub fn add_visit(planner: TestClient, aircraft: Str = "G-ABCD") -> Int {
+  body = json.object().put("aircraft", aircraft).put("title", "C check").finish()
+  planner.post("/visits", body).int_at("id")
+}
+
 // The code of a 409.
 pub fn refusal(reply: Reply) -> Text {
   expect reply.status() == 409
