@@ -99,3 +99,38 @@ pub Visits is row_ids.Table {
 
 pub fn visits() -> sql.Rows<Visits> { Visits.rows().read_only() }
 pub fn visits_for(_: Planner) -> sql.Writable<Visits, sql.Everyone> { Visits.rows() }
+
+pub type Jobs {}
+
+Jobs is tables.Shared {
+  name = "job"
+  fixed = ["template", "title", "panels"]
+}
+
+pub Jobs is row_ids.Table {
+  Key = Int
+  fn column() -> row_ids.Column { Jobs.whole().ids_in("id") }
+}
+
+pub fn jobs() -> sql.Rows<Jobs> { Jobs.rows().read_only() }
+pub fn jobs_for(_: Planner) -> sql.Writable<Jobs, sql.Everyone> { Jobs.rows() }
+
+pub type StepSets {}
+
+StepSets is tables.Shared {
+  name = "step_set"
+  fixed = ["visit_id", "aircraft", "panel"]
+}
+
+pub StepSets is row_ids.Table {
+  Key = Int
+  fn column() -> row_ids.Column { StepSets.whole().ids_in("id") }
+}
+
+pub fn step_sets() -> sql.Rows<StepSets> { StepSets.rows().read_only() }
+pub fn step_sets_for(_: Planner) -> sql.Writable<StepSets, sql.Everyone> { StepSets.rows() }
+
+pub type Needs {}
+Needs is tables.Shared { name = "need" }
+
+pub fn needs_for(_: Planner) -> sql.Writable<Needs, sql.Everyone> { Needs.rows() }

@@ -1,5 +1,6 @@
 // The tables, and the rules that the database keeps whichever route or program writes to them.
 import server/db
+import server/db_rules
 import server/idempotency_sql
 
 pub type Migrations {}
@@ -32,6 +33,64 @@ pub Migrations is db.Schema {
           aircraft text not null,
           title text not null,
           unique (aircraft, id))
+        """,
+    ),
+    db.step(
+      "create_job",
+      """
+        create table job (
+          id bigserial primary key,
+          visit_id bigint not null references visit,
+          template text not null references template,
+          title text not null,
+          panels text[] not null,
+          status text not null check (status in ('planned', 'finished', 'deferred', 'canceled')),
+          finished_by bigint references account,
+          finished_at timestamptz,
+          unique (visit_id, id),
+          constraint finished_job_is_signed check (
+            num_nonnulls(finished_by, finished_at) = case status when 'finished' then 2 else 0 end))
+        """,
+    ),
+    db.step(
+      "create_step_set",
+      """
+        create table step_set (
+          id bigserial primary key,
+          visit_id bigint not null,
+          aircraft text not null,
+          panel text not null,
+          opened_by bigint references account,
+          opened_at timestamptz,
+          closed_by bigint references account,
+          closed_at timestamptz,
+          inspected_by bigint references account,
+          inspected_at timestamptz,
+          foreign key (aircraft, visit_id) references visit (aircraft, id),
+          unique (visit_id, panel, id));
+        create unique index one_set_per_panel on step_set (visit_id, panel) where closed_by is null
+        """,
+    ),
+    db.step(
+      "create_need",
+      """
+        create table need (
+          job_id bigint not null,
+          visit_id bigint not null,
+          panel text not null,
+          step_set_id bigint not null,
+          primary key (job_id, panel),
+          foreign key (visit_id, job_id) references job (visit_id, id),
+          foreign key (visit_id, panel, step_set_id) references step_set (visit_id, panel, id));
+        create index need_by_step_set on need (step_set_id, job_id)
+        """,
+    ),
+    db_rules.always(
+      "job_has_its_steps",
+      "job",
+      """
+        (select count(*) from need where need.job_id = job.id and need.panel = any(job.panels))
+          = case when status in ('planned', 'finished') then cardinality(panels) else 0 end
         """,
     ),
   ]

@@ -10,6 +10,8 @@ import server/http
 import ./access
 import ./accounts
 import ./database
+import ./step_sets
+import ./jobs
 import ./visits
 import ./templates
 
@@ -17,6 +19,8 @@ fn add_routes(edit router: http.Router<Text>) {
   accounts.add_routes(edit router)
   templates.add_routes(edit router)
   visits.add_routes(edit router)
+  jobs.add_routes(edit router)
+  step_sets.add_routes(edit router)
   router.health("/healthz", () => true)
 }
 

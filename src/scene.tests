@@ -39,6 +39,34 @@ pub fn add_visit(planner: TestClient, aircraft: Str = "G-ABCD") -> Int {
   planner.post("/visits", body).int_at("id")
 }
 
+// A server with one person in each role, and a visit.
+pub data Hangar { pat: TestClient, mo: TestClient, ida: TestClient, visit: Int }
+
+pub fn with_hangar(scene: fn(Hangar)) {
+  with_server(() => {
+    pat = add_person("pat", :planner)
+    (mo, ida) = (add_person("mo", :mechanic), add_person("ida", :inspector))
+    scene(Hangar { visit: add_visit(pat), pat, mo, ida })
+  })
+}
+
+// Adds a job that needs these panels, and returns its id.
+pub fn Hangar.add_job(self, panels: [Str]) -> Int {
+  expect put_template(@pat, "JOB", panels).status() == 200
+  @pat.post("/visits/{@visit}/jobs", `{"template":"JOB"}`).int_at("id")
+}
+
+// Each of the visit's sets, as its panel and its next step.
+pub fn Hangar.plan(self) -> Text {
+  page = json.parse(@mo.get("/visits/{@visit}/step-sets").body)
+  var sets = List<Text>()
+  for set in page.at("items").items() {
+    sets.push("{set.at("panel").text()} {set.at("next_step").opt_text() else "done"}")
+  }
+
+  sets.join(", ")
+}
+
 // The code of a 409.
 pub fn refusal(reply: Reply) -> Text {
   expect reply.status() == 409

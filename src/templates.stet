@@ -15,13 +15,19 @@ import ./names { Code, Title }
 pub fn add_routes(edit router: http.Router<Text>) {
   router.change("PUT /templates/:code", put_template)
   router.read("GET /templates", list_templates)
-  router.read("GET /templates/:code", show_template)
+  router.query("GET /templates/:code", show_template)
 }
 
 type Panels = List<Code> where it.size <= 200, "can't have more than 200 panels"
 
 data Revision is Json { title: Title, panels: Panels }
 pub data Template is Json, Row { code: Id<Templates>, title: Text, panels: List<Text> }
+
+// Fails with 404 if there's no such template.
+pub fn find(edit tx: Tx, code: Code) -> Template {
+  tx.one<Template>("select * from {access.templates()} where code = {code}")
+    else fail error.not_found("There's no such template.")
+}
 
 fn put_template(planner: Planner, edit tx: Tx, code: Code, revision: Revision) -> Template {
   var panels: List<Text> = revision.panels.map(panel => "{panel}").sorted()
@@ -38,6 +44,4 @@ fn list_templates(_: SignedIn<Text>, paging: owned.Wanted<100>) -> Page<Template
   db.page<Template>(access.templates(), "code", paging.page())
 }
 
-fn show_template(_: SignedIn<Text>, code: Code) -> Template {
-  error.found(db.one<Template>("select * from {access.templates()} where code = {code}"))
-}
+fn show_template(_: SignedIn<Text>, edit tx: Tx, code: Code) -> Template { find(edit tx, code) }

@@ -1,0 +1,73 @@
+// A job is a template's copy in a visit.
+import error
+import json { Json }
+import sql { Row }
+import server/db { Page, Tx }
+import server/http { Created, SignedIn }
+import server/owned
+import server/row
+import server/row_ids { Id }
+import server/verbs { Verbs }
+import ./access { Jobs, Planner }
+import ./job_status { Status }
+import ./names { Code }
+import ./planning
+import ./templates
+import ./visits
+
+pub fn add_routes(edit router: http.Router<Text>) {
+  router.change("POST /visits/:visit_id/jobs", add_job)
+  router.query("GET /visits/:visit_id/jobs", list_jobs)
+  router.query("GET /jobs/:id", show_job)
+}
+
+pub data Job {
+  id: Id<Jobs>,
+  visit_id: Int,
+  template: Text,
+  title: Text,
+  panels: List<Text>,
+  status: Status,
+  finished_by: Int?,
+  finished_at: Moment?,
+}
+
+pub Job is Json { writes_null = true }
+pub Job is Row
+
+// Fails with 404 if there's no such job.
+pub fn find(edit tx: Tx, id: Int) -> Job {
+  tx.find<Job>(access.jobs(), id) else fail error.not_found("There's no such job.")
+}
+
+data NewJob is Json { template: Code }
+
+fn add_job(planner: Planner, edit tx: Tx, visit_id: Int, new: NewJob) -> Created<Job> {
+  visit = visits.find(edit tx, visit_id)
+  template = templates.find(edit tx, new.template)
+  job = row.required(tx.execute_one<Job>("""
+    insert into {access.jobs_for(planner)} (visit_id, template, title, panels, status)
+    values ({visit.id}, {template.code}, {template.title}, {template.panels}::text[], 'planned')
+    returning *
+    """))
+  planning.join_steps(edit tx, planner, visit, job.id.value, job.panels)
+  Created(job)
+}
+
+fn show_job(_: SignedIn<Text>, edit tx: Tx, id: Int) -> Job { find(edit tx, id) }
+
+data Filter is http.Query { status: Status? = none, panel: Code? = none }
+
+fn list_jobs(
+  _: SignedIn<Text>,
+  edit tx: Tx,
+  visit_id: Int,
+  filter: Filter,
+  paging: owned.Wanted<100>,
+) -> Page<Job> {
+  visit = visits.find(edit tx, visit_id)
+  var rows = access.jobs().where("visit_id = {visit.id}")
+  if filter.status is some(status) { rows = rows.where("status = {status}") }
+  if filter.panel is some(panel) { rows = rows.where("{panel} = any(panels)") }
+  tx.page<Job>(rows, "id", paging.page())
+}

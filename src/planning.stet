@@ -1,0 +1,30 @@
+// Keeps a visit's steps in line with its jobs. A planned or finished job has a `need` for each of
+// its panels, which names the set of steps that it relies on.
+import server/db { Tx }
+import server/row
+import ./access { Planner }
+import ./steps { StepSet }
+import ./visits { Visit }
+
+// Has a job share the visit's steps for each of its panels, and adds those that are missing.
+pub fn join_steps(edit tx: Tx, planner: Planner, visit: Visit, job_id: Int, panels: [Text]) {
+  sets = tx.all<StepSet>("""
+    select * from {access.step_sets()}
+    where visit_id = {visit.id} and panel = any({panels}) and inspected_by is null
+    """)
+
+  for panel in panels {
+    set = steps.set_to_join(sets, panel) else add_set(edit tx, planner, visit, panel)
+    tx.execute("""
+      insert into {access.needs_for(planner)} (job_id, visit_id, panel, step_set_id)
+      values ({job_id}, {visit.id}, {panel}, {set.id})
+      """)
+  }
+}
+
+fn add_set(edit tx: Tx, planner: Planner, visit: Visit, panel: Str) -> StepSet {
+  row.required(tx.execute_one<StepSet>("""
+    insert into {access.step_sets_for(planner)} (visit_id, aircraft, panel)
+    values ({visit.id}, {visit.aircraft}, {panel}) returning *
+    """))
+}

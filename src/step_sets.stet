@@ -1,0 +1,57 @@
+// Shows the sets of steps.
+import json { Json }
+import server/db { Page, Tx }
+import server/http { SignedIn }
+import server/owned
+import server/row_ids { Id }
+import server/verbs { Verbs }
+import ./access { StepSets }
+import ./names { Code }
+import ./steps { Step, StepSet }
+import ./visits
+
+pub fn add_routes(edit router: http.Router<Text>) {
+  router.query("GET /visits/:visit_id/step-sets", list_sets)
+}
+
+pub data StepView { step: Step, signed_by: Int?, signed_at: Moment? }
+pub StepView is Json { writes_null = true }
+
+pub data SetView {
+  id: Id<StepSets>,
+  visit_id: Int,
+  panel: Text,
+  next_step: Step?,
+  steps: List<StepView>,
+}
+
+pub SetView is Json { writes_null = true }
+
+pub fn view(set: StepSet) -> SetView {
+  SetView {
+    id: Id<StepSets>(set.id),
+    visit_id: set.visit_id,
+    panel: set.panel,
+    next_step: set.next_step(),
+    steps: Step.all.map(step => {
+      (signed_by, signed_at) = set.signed(step)
+      StepView { step, signed_by, signed_at }
+    }),
+  }
+}
+
+data Filter is http.Query { panel: Code? = none }
+
+fn list_sets(
+  _: SignedIn<Text>,
+  edit tx: Tx,
+  visit_id: Int,
+  filter: Filter,
+  paging: owned.Wanted<100>,
+) -> Page<SetView> {
+  visit = visits.find(edit tx, visit_id)
+  var rows = access.step_sets().where("visit_id = {visit.id}")
+  if filter.panel is some(panel) { rows = rows.where("panel = {panel}") }
+  page = tx.page<StepSet>(rows, "panel, id", paging.page())
+  Page { items: page.items.map(view), next: page.next }
+}
