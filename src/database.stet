@@ -93,5 +93,10 @@ pub Migrations is db.Schema {
           = case when status in ('planned', 'finished') then cardinality(panels) else 0 end
         """,
     ),
+    db_rules.always(
+      "unopened_set_is_needed",
+      "step_set",
+      "opened_by is not null or exists (select 1 from need where need.step_set_id = step_set.id)",
+    ),
   ]
 }

@@ -6,3 +6,23 @@ import sql { Row }
 pub type Status = planned | finished | deferred | canceled
 pub Status is Json
 pub Status is Row
+
+pub type Action = finish | defer | resume | move | cancel
+
+// The status that an action leads to, or none if it's refused.
+pub table after(status: Status, action: Action) -> Status? {
+  :planned              | :finish => :finished
+  :planned              | :defer  => :deferred
+  :deferred             | :resume => :planned
+  :planned or :deferred | :move   => :planned
+  :planned or :deferred | :cancel => :canceled
+  _                     | _       => none
+}
+
+// A signed job is never undone.
+claim every action: Action { after(:finished, action) is none }
+
+// Only a job that has its steps can be finished, and only by a signature.
+claim every status: Status, action: Action {
+  (after(status, action) == :finished) == (status == :planned and action == :finish)
+}

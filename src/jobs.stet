@@ -9,16 +9,20 @@ import server/row
 import server/row_ids { Id }
 import server/verbs { Verbs }
 import ./access { Jobs, Planner }
-import ./job_status { Status }
+import ./job_status { Action, Status }
 import ./names { Code }
 import ./planning
 import ./templates
-import ./visits
+import ./visits { Visit }
 
 pub fn add_routes(edit router: http.Router<Text>) {
   router.change("POST /visits/:visit_id/jobs", add_job)
   router.query("GET /visits/:visit_id/jobs", list_jobs)
   router.query("GET /jobs/:id", show_job)
+  router.change("POST /jobs/:id/defer", defer_job)
+  router.change("POST /jobs/:id/resume", resume_job)
+  router.change("POST /jobs/:id/cancel", cancel_job)
+  router.change("POST /jobs/:id/move", move_job)
 }
 
 pub data Job {
@@ -70,4 +74,54 @@ fn list_jobs(
   if filter.status is some(status) { rows = rows.where("status = {status}") }
   if filter.panel is some(panel) { rows = rows.where("{panel} = any(panels)") }
   tx.page<Job>(rows, "id", paging.page())
+}
+
+// Fails with 409 if the job's status doesn't allow the action.
+pub fn Job.status_after(self, action: Action) -> Status {
+  job_status.after(@status, action)
+    else fail error.conflict("Can't {action} a job that's {@status}.", code: "wrong_status")
+}
+
+fn defer_job(planner: Planner, edit tx: Tx, id: Int) -> Job { replan(edit tx, planner, id, :defer) }
+
+fn resume_job(planner: Planner, edit tx: Tx, id: Int) -> Job {
+  replan(edit tx, planner, id, :resume)
+}
+
+fn cancel_job(planner: Planner, edit tx: Tx, id: Int) -> Job {
+  replan(edit tx, planner, id, :cancel)
+}
+
+data Move is Json { visit_id: Int }
+
+fn move_job(planner: Planner, edit tx: Tx, id: Int, move: Move) -> Job {
+  replan(edit tx, planner, id, :move, move.visit_id)
+}
+
+// Takes the job off its steps, and gives it steps again if it ends up planned.
+fn replan(edit tx: Tx, planner: Planner, id: Int, action: Action, moves_to: Int? = none) -> Job {
+  job = find(edit tx, id)
+  status = job.status_after(action)
+  home = visits.find(edit tx, job.visit_id)
+  visit = if moves_to is some(visit_id) { destination(edit tx, home, visit_id) } else { home }
+  changed = Job { ..job, status, visit_id: visit.id.value }
+
+  planning.leave_steps(edit tx, planner, id)
+  tx.save(access.jobs_for(planner), job, changed)
+  if status == :planned { planning.join_steps(edit tx, planner, visit, id, job.panels) }
+  changed
+}
+
+// A job that moved to another aircraft would never be done on its own.
+fn destination(edit tx: Tx, home: Visit, visit_id: Int) -> Visit {
+  visit = visits.find(edit tx, visit_id)
+  if visit.id == home.id {
+    fail error.conflict("The job is in that visit already.", code: "same_visit")
+  }
+
+  if visit.aircraft != home.aircraft {
+    fail error.conflict("That visit is for another aircraft.", code: "other_aircraft")
+  }
+
+  visit
 }

@@ -1,6 +1,6 @@
 import keys { KeyChecks }
 import server/scenarios
-import ./scene { Hangar, server_keys, with_hangar }
+import ./scene { Hangar, refusal, server_keys, with_hangar }
 
 with scenarios, Keys, KeyChecks = server_keys()
 
@@ -38,5 +38,45 @@ test "a job needs a planner, a visit and a template" {
     expect hangar.pat.post("/visits/99/jobs", body).status() == 404
     expect hangar.mo.post(jobs, body).status() == 403
     expect hangar.plan() == ""
+  })
+}
+
+test "unsigned steps go with their last job" {
+  with_hangar(hangar => {
+    (first, second) = (hangar.add_job(["A", "B"]), hangar.add_job(["B", "C"]))
+    expect hangar.replan(first, "cancel").text_at("status") == "canceled"
+    expect hangar.plan() == "B opening, C opening"
+    expect hangar.replan(second, "defer").text_at("status") == "deferred"
+    expect hangar.plan() == ""
+    expect hangar.mo.get("/visits/{hangar.visit}/jobs?status=deferred").int_at("items.size") == 1
+
+    expect hangar.replan(second, "resume").text_at("status") == "planned"
+    expect hangar.plan() == "B opening, C opening"
+    expect refusal(hangar.replan(second, "resume")) == "wrong_status"
+    expect hangar.replan(first, "resume").text_at("error") == "Can't resume a job that's canceled."
+    expect hangar.mo.post("/jobs/{second}/cancel", "").status() == 403
+  })
+}
+
+test "a moved job leaves one visit's steps and joins another's, even if it was deferred" {
+  with_hangar(hangar => {
+    later = Hangar { ..hangar, visit: scene.add_visit(hangar.pat) }
+    (job, deferred) = (hangar.add_job(["A", "B"]), hangar.add_job(["D"]))
+    _ = (hangar.add_job(["A"]), later.add_job(["B", "C"]), hangar.replan(deferred, "defer"))
+
+    expect hangar.move(job, later.visit).int_at("visit_id") == later.visit
+    expect hangar.move(deferred, later.visit).text_at("status") == "planned"
+    expect hangar.plan() == "A opening"
+    expect later.plan() == "A opening, B opening, C opening, D opening"
+  })
+}
+
+test "a job only moves to another visit of its own aircraft" {
+  with_hangar(hangar => {
+    job = hangar.add_job(["A"])
+    expect refusal(hangar.move(job, hangar.visit)) == "same_visit"
+    expect refusal(hangar.move(job, scene.add_visit(hangar.pat, "N123"))) == "other_aircraft"
+    expect hangar.move(job, 99).status() == 404
+    expect hangar.plan() == "A opening"
   })
 }

@@ -28,3 +28,17 @@ fn add_set(edit tx: Tx, planner: Planner, visit: Visit, panel: Str) -> StepSet {
     values ({visit.id}, {visit.aircraft}, {panel}) returning *
     """))
 }
+
+// Takes a job off its steps, and removes those that this leaves needless.
+pub fn leave_steps(edit tx: Tx, planner: Planner, job_id: Int) {
+  (needs, all_sets) = (access.needs_for(planner), access.step_sets_for(planner))
+  left = tx.execute_all<Int>("delete from {needs} where job_id = {job_id} returning step_set_id")
+  sets = tx.all<StepSet>("select * from {all_sets} where id = any({left})")
+  needed = tx.all<Int>("""
+    select id from {all_sets}
+    where id = any({left}) and exists (select from {needs} where need.step_set_id = step_set.id)
+    """)
+
+  needless = steps.needless(sets, needed).map(set => set.id)
+  tx.execute("delete from {all_sets} where id = any({needless})")
+}

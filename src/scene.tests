@@ -56,6 +56,13 @@ pub fn Hangar.add_job(self, panels: [Str]) -> Int {
   @pat.post("/visits/{@visit}/jobs", `{"template":"JOB"}`).int_at("id")
 }
 
+// The action is "defer", "resume" or "cancel".
+pub fn Hangar.replan(self, job: Int, action: Str) -> Reply { @pat.post("/jobs/{job}/{action}", "") }
+
+pub fn Hangar.move(self, job: Int, visit: Int) -> Reply {
+  @pat.post("/jobs/{job}/move", json.object().put("visit_id", visit).finish())
+}
+
 // Each of the visit's sets, as its panel and its next step.
 pub fn Hangar.plan(self) -> Text {
   page = json.parse(@mo.get("/visits/{@visit}/step-sets").body)
