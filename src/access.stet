@@ -62,6 +62,25 @@ pub Planner is verbs.Caller<Text> {
   }
 }
 
+// Someone who may sign work. An inspector may too, but then can't inspect it.
+pub check Signer { pub readonly id: Int }
+
+pub Signer is verbs.Caller<Text> {
+  checks = ["mechanic or inspector"]
+  fn admit(take by: SignedIn<Text>, _given: (), edit tx: Tx) -> Signer {
+    Signer { id: account_with_role(edit tx, by, [:mechanic, :inspector]) }
+  }
+}
+
+pub check Inspector { pub readonly signer: Signer }
+
+pub Inspector is verbs.Caller<Text> {
+  checks = ["inspector"]
+  fn admit(take by: SignedIn<Text>, _given: (), edit tx: Tx) -> Inspector {
+    Inspector { signer: Signer { id: account_with_role(edit tx, by, [:inspector]) } }
+  }
+}
+
 // ## Tables
 
 pub type Accounts {}
@@ -114,6 +133,7 @@ pub Jobs is row_ids.Table {
 
 pub fn jobs() -> sql.Rows<Jobs> { Jobs.rows().read_only() }
 pub fn jobs_for(_: Planner) -> sql.Writable<Jobs, sql.Everyone> { Jobs.rows() }
+pub fn jobs_to_sign(_: Signer) -> sql.Writable<Jobs, sql.Everyone> { Jobs.rows() }
 
 pub type StepSets {}
 
@@ -129,8 +149,10 @@ pub StepSets is row_ids.Table {
 
 pub fn step_sets() -> sql.Rows<StepSets> { StepSets.rows().read_only() }
 pub fn step_sets_for(_: Planner) -> sql.Writable<StepSets, sql.Everyone> { StepSets.rows() }
+pub fn step_sets_to_sign(_: Signer) -> sql.Writable<StepSets, sql.Everyone> { StepSets.rows() }
 
 pub type Needs {}
 Needs is tables.Shared { name = "need" }
 
+pub fn needs() -> sql.Rows<Needs> { Needs.rows().read_only() }
 pub fn needs_for(_: Planner) -> sql.Writable<Needs, sql.Everyone> { Needs.rows() }

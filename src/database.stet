@@ -98,5 +98,12 @@ pub Migrations is db.Schema {
       "step_set",
       "opened_by is not null or exists (select 1 from need where need.step_set_id = step_set.id)",
     ),
+    db.step(
+      "one_opening_under_way",
+      """
+        create unique index one_opening_under_way on step_set (aircraft, panel)
+          where opened_by is not null and inspected_by is null
+        """,
+    ),
   ]
 }

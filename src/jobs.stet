@@ -44,6 +44,12 @@ pub fn find(edit tx: Tx, id: Int) -> Job {
   tx.find<Job>(access.jobs(), id) else fail error.not_found("There's no such job.")
 }
 
+// The planned and finished jobs that share a set of steps.
+pub fn relying_on(set_id: Int) -> sql.Rows<Jobs> {
+  access.jobs()
+    .where("id in (select need.job_id from {access.needs()} where need.step_set_id = {set_id})")
+}
+
 data NewJob is Json { template: Code }
 
 fn add_job(planner: Planner, edit tx: Tx, visit_id: Int, new: NewJob) -> Created<Job> {

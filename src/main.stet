@@ -10,6 +10,7 @@ import server/http
 import ./access
 import ./accounts
 import ./database
+import ./signing
 import ./step_sets
 import ./jobs
 import ./visits
@@ -21,6 +22,7 @@ fn add_routes(edit router: http.Router<Text>) {
   visits.add_routes(edit router)
   jobs.add_routes(edit router)
   step_sets.add_routes(edit router)
+  signing.add_routes(edit router)
   router.health("/healthz", () => true)
 }
 

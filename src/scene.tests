@@ -63,6 +63,18 @@ pub fn Hangar.move(self, job: Int, visit: Int) -> Reply {
   @pat.post("/jobs/{job}/move", json.object().put("visit_id", visit).finish())
 }
 
+// Signs a step of the visit's latest set for this panel.
+pub fn Hangar.sign(self, signer: TestClient, panel: Str, step: Str) -> Reply {
+  sets = @mo.get("/visits/{@visit}/step-sets?panel={panel}")
+  sign(signer, sets.int_at("items.{sets.int_at("items.size") - 1}.id"), step)
+}
+
+pub fn sign(signer: TestClient, set: Int, step: Str) -> Reply {
+  signer.post("/step-sets/{set}/{step}", "")
+}
+
+pub fn finish(signer: TestClient, job: Int) -> Reply { signer.post("/jobs/{job}/finish", "") }
+
 // Each of the visit's sets, as its panel and its next step.
 pub fn Hangar.plan(self) -> Text {
   page = json.parse(@mo.get("/visits/{@visit}/step-sets").body)

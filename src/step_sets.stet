@@ -40,6 +40,15 @@ pub fn view(set: StepSet) -> SetView {
   }
 }
 
+// The set that has opened this panel and hasn't been inspected yet, in any of the aircraft's
+// visits.
+pub fn under_way(edit tx: Tx, aircraft: Str, panel: Str) -> StepSet? {
+  tx.one<StepSet>("""
+    select * from {access.step_sets()}
+    where aircraft = {aircraft} and panel = {panel} and opened_by is not null and inspected_by is null
+    """)
+}
+
 data Filter is http.Query { panel: Code? = none }
 
 fn list_sets(

@@ -1,0 +1,85 @@
+// Mechanics and inspectors sign steps and jobs, each in their own name.
+import error
+import server/db { Tx }
+import server/http
+import server/row
+import server/verbs { Verbs }
+import ./access { Inspector, Signer }
+import ./jobs { Job }
+import ./step_sets { SetView }
+import ./steps { Facts, Refusal, Signature, Step, StepSet }
+import ./visits
+
+pub fn add_routes(edit router: http.Router<Text>) {
+  router.change("POST /step-sets/:id/opening", sign_opening)
+  router.change("POST /jobs/:id/finish", finish_job)
+  router.change("POST /step-sets/:id/closing", sign_closing)
+  router.change("POST /step-sets/:id/inspection", sign_inspection)
+}
+
+fn sign_opening(signer: Signer, edit tx: Tx, id: Int) -> SetView {
+  sign_step(edit tx, signer, id, :opening)
+}
+
+fn sign_closing(signer: Signer, edit tx: Tx, id: Int) -> SetView {
+  sign_step(edit tx, signer, id, :closing)
+}
+
+fn sign_inspection(inspector: Inspector, edit tx: Tx, id: Int) -> SetView {
+  sign_step(edit tx, inspector.signer, id, :inspection)
+}
+
+fn sign_step(edit tx: Tx, signer: Signer, id: Int, step: Step) -> SetView {
+  set = tx.find<StepSet>(access.step_sets(), id)
+    else fail error.not_found("There's no such set of steps.")
+  facts = facts_about(edit tx, set)
+  signature = Signature { by: signer.id, at: Clock.now() }
+  signed = steps.sign(set, step, signature, facts) catch refusal { fail explain(refusal) }
+  tx.save(access.step_sets_to_sign(signer), set, signed)
+  step_sets.view(signed)
+}
+
+fn facts_about(edit tx: Tx, set: StepSet) -> Facts {
+  aircraft = visits.find(edit tx, set.visit_id).aircraft
+  behind = jobs.relying_on(set.id)
+  Facts {
+    panel_held_by: step_sets.under_way(edit tx, aircraft, set.panel)?.visit_id,
+    unfinished_jobs: row.required(
+      tx.one<Int>("select count(*) from {behind} where status = 'planned'")
+    ),
+    job_signers: tx.all<Int>(
+      "select distinct finished_by from {behind} where finished_by is not null"
+    ),
+  }
+}
+
+fn explain(refusal: Refusal) -> error.Error {
+  match refusal {
+    :already_signed => error.conflict("That step is signed already.", code: "already_signed")
+    :out_of_order(next) =>
+      error.conflict("The {next} has to be signed first.", code: "out_of_order")
+    :panel_held(visit_id) => error.conflict(
+      "This panel's opening in visit {visit_id} has to be closed and inspected first.",
+      code: "panel_held",
+    )
+    :jobs_unfinished(count) =>
+      error.conflict("Unfinished jobs still need this panel: {count}.", code: "jobs_unfinished")
+    :own_work => error.conflict("Nobody may inspect their own work.", code: "own_work")
+  }
+}
+
+fn finish_job(signer: Signer, edit tx: Tx, id: Int) -> Job {
+  job = jobs.find(edit tx, id)
+  status = job.status_after(:finish)
+  sets = tx.all<StepSet>("""
+    select * from {access.step_sets()}
+    where id in (select need.step_set_id from {access.needs()} where need.job_id = {id})
+    """)
+  if not sets.all(set => set.is_open()) {
+    fail error.conflict("All of the job's panels have to be open.", code: "panel_not_open")
+  }
+
+  finished = Job { ..job, status, finished_by: signer.id, finished_at: Clock.now() }
+  tx.save(access.jobs_to_sign(signer), job, finished)
+  finished
+}
