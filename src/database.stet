@@ -105,5 +105,60 @@ pub Migrations is db.Schema {
           where opened_by is not null and inspected_by is null
         """,
     ),
+    db.step(
+      "check_signatures",
+      """
+        alter table step_set
+          add constraint signature_has_its_time check (
+            (opened_by is null) = (opened_at is null)
+            and (closed_by is null) = (closed_at is null)
+            and (inspected_by is null) = (inspected_at is null)),
+          add constraint signed_in_order check (
+            (closed_by is null or opened_by is not null)
+            and (inspected_by is null or closed_by is not null)),
+          add constraint inspector_did_no_step check (inspected_by not in (opened_by, closed_by))
+        """,
+    ),
+    db_rules.always(
+      "inspector_did_no_job",
+      "step_set",
+      """
+        inspected_by is null or not exists (
+          select 1 from need join job on job.id = need.job_id
+          where need.step_set_id = step_set.id and job.finished_by = step_set.inspected_by)
+        """,
+    ),
+    db_rules.always(
+      "closed_set_has_no_planned_job",
+      "step_set",
+      """
+        closed_by is null or not exists (
+          select 1 from need join job on job.id = need.job_id
+          where need.step_set_id = step_set.id and job.status = 'planned')
+        """,
+    ),
+    db_rules.on_update(
+      "job_is_finished_behind_open_panels",
+      "job",
+      """
+        new.status <> 'finished' or not exists (
+          select 1 from need join step_set on step_set.id = need.step_set_id
+          where need.job_id = new.id and step_set.opened_by is null)
+        """,
+    ),
+    db_rules.on_delete("signed_set_is_kept", "step_set", "old.opened_by is null"),
+    db_rules.on_update(
+      "signed_step_is_final",
+      "step_set",
+      """
+        (new.visit_id, new.panel) = (old.visit_id, old.panel)
+        and (old.opened_by is null or (new.opened_by, new.opened_at) = (old.opened_by, old.opened_at))
+        and (old.closed_by is null or (new.closed_by, new.closed_at) = (old.closed_by, old.closed_at))
+        and (old.inspected_by is null
+          or (new.inspected_by, new.inspected_at) = (old.inspected_by, old.inspected_at))
+        """,
+    ),
+    db_rules.on_delete("signed_job_is_kept", "job", "old.status <> 'finished'"),
+    db_rules.on_update("signed_job_is_final", "job", "old.status <> 'finished'"),
   ]
 }

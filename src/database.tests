@@ -1,0 +1,82 @@
+// No route sends these writes. They show that the database would refuse a route that did.
+import keys { KeyChecks }
+import sql
+import server/db { Db }
+import server/scenarios
+import server/test_db
+import ./scene { Hangar, server_keys, with_hangar }
+
+with scenarios, Keys, KeyChecks = server_keys()
+
+// Mo is account 2, and Ida is 3. Each job has the id of its set.
+// 1. A is unopened.
+// 2. B is open, with its job unfinished.
+// 3. C is closed by Mo, and Ida did its job.
+// 4. D is open, and its job is canceled.
+fn set_up(hangar: Hangar) {
+  for panel in ["A", "B", "C", "D"] { _ = hangar.add_job([panel]) }
+  for panel in ["B", "C", "D"] { _ = hangar.sign(hangar.mo, panel, "opening") }
+  _ = (
+    scene.finish(hangar.ida, 3),
+    hangar.sign(hangar.mo, "C", "closing"),
+    hangar.replan(4, "cancel"),
+  )
+  expect hangar.plan() == "A opening, B closing, C inspection, D closing"
+}
+
+fn expect_refused(rule: Str, statements: [Sql]) {
+  with db.Pool = db.new_pool(), Db = test_db.of_scene() {
+    db.transaction(
+      tx => for statement in statements { tx.execute(db.unchecked(statement)) }
+    ) catch e {
+      expect e.operator_message().contains(rule)
+      return
+    }
+  }
+
+  panic("the database took a write that breaks {rule}")
+}
+
+test "the database refuses a write that breaks a rule" {
+  with_hangar(hangar => {
+    set_up(hangar)
+    expect_refused("signed_set_is_kept", ["delete from step_set where id = 4"])
+    expect_refused("signed_step_is_final", ["update step_set set opened_by = 3 where id = 2"])
+    expect_refused("signed_step_is_final", [
+      "update step_set set closed_by = null, closed_at = null where id = 3",
+    ])
+    expect_refused("signed_job_is_final", ["update job set finished_by = 2 where id = 3"])
+    expect_refused("signed_job_is_kept", [
+      "delete from need where job_id = 3",
+      "delete from job where id = 3",
+    ])
+
+    expect_refused("closed_set_has_no_planned_job", [
+      "update step_set set closed_by = 2, closed_at = now() where id = 2",
+    ])
+    expect_refused("inspector_did_no_step", [
+      "update step_set set inspected_by = 2, inspected_at = now() where id = 3",
+    ])
+    expect_refused("inspector_did_no_job", [
+      "update step_set set inspected_by = 3, inspected_at = now() where id = 3",
+    ])
+    expect_refused("signed_in_order", [
+      "update step_set set inspected_by = 3, inspected_at = now() where id = 2",
+    ])
+    expect_refused("job_is_finished_behind_open_panels", [
+      "update job set status = 'finished', finished_by = 2, finished_at = now() where id = 1",
+    ])
+
+    expect_refused("job_has_its_steps", ["update job set status = 'planned' where id = 4"])
+    expect_refused("unopened_set_is_needed", [
+      "delete from need where job_id = 1",
+      "update job set status = 'canceled' where id = 1",
+    ])
+    expect_refused("one_set_per_panel", [
+      "insert into step_set (visit_id, aircraft, panel) values (1, 'G-ABCD', 'B')",
+    ])
+    expect_refused("one_opening_under_way", [
+      "insert into step_set (visit_id, aircraft, panel, opened_by, opened_at) values (1, 'G-ABCD', 'C', 2, now())",
+    ])
+  })
+}
