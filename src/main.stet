@@ -10,6 +10,7 @@ import server/http
 import ./access
 import ./accounts
 import ./database
+import ./panels
 import ./signing
 import ./step_sets
 import ./jobs
@@ -23,6 +24,7 @@ fn add_routes(edit router: http.Router<Text>) {
   jobs.add_routes(edit router)
   step_sets.add_routes(edit router)
   signing.add_routes(edit router)
+  panels.add_routes(edit router)
   router.health("/healthz", () => true)
 }
 

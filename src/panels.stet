@@ -1,0 +1,45 @@
+// Answers which jobs are keeping a panel open. It goes by the aircraft, since a panel that one
+// visit has opened is off whichever visit the caller is working in.
+import error
+import json { Json }
+import server/db { Page, Tx }
+import server/http { SignedIn }
+import server/owned
+import server/verbs { Verbs }
+import ./access
+import ./jobs { Job }
+import ./names { Code }
+import ./step_sets { SetView }
+
+pub fn add_routes(edit router: http.Router<Text>) {
+  router.query("GET /aircraft/:aircraft/panels/:panel", show_panel)
+}
+
+data PanelView { is_open: Bool, step_set: SetView?, kept_open_by: Page<Job> }
+PanelView is Json { writes_null = true }
+
+fn show_panel(
+  _: SignedIn<Text>,
+  edit tx: Tx,
+  aircraft: Code,
+  panel: Code,
+  paging: owned.Wanted<100>,
+) -> PanelView {
+  // A mistyped aircraft mustn't look as if its panels were all closed.
+  if tx.one<Int>("select id from {access.visits()} where aircraft = {aircraft} limit 1") is none {
+    fail error.not_found("That aircraft has no visits.")
+  }
+
+  set = step_sets.under_way(edit tx, aircraft, panel) else return PanelView {
+    is_open: false,
+    step_set: none,
+    kept_open_by: Page { items: [], next: none },
+  }
+
+  unfinished = jobs.relying_on(set.id).where("status = 'planned'")
+  PanelView {
+    is_open: set.is_open(),
+    step_set: step_sets.view(set),
+    kept_open_by: tx.page<Job>(unfinished, "id", paging.page()),
+  }
+}

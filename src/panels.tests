@@ -1,0 +1,46 @@
+import keys { KeyChecks }
+import server/scenarios
+import ./scene { Hangar, server_keys, with_hangar }
+
+with scenarios, Keys, KeyChecks = server_keys()
+
+const panel_a: Str = "/aircraft/G-ABCD/panels/A"
+
+test "a panel is kept open by the unfinished jobs of the visit that opened it" {
+  with_hangar(hangar => {
+    mo = hangar.mo
+    behind = List.filled_by(4, _ => hangar.add_job(["A"]))
+    _ = (
+      hangar.add_job(["B"]),
+      Hangar { ..hangar, visit: scene.add_visit(hangar.pat) }.add_job(["A"]),
+    )
+    expect mo.get(panel_a).text_at("is_open") == "false"
+    expect mo.get(panel_a).int_at("kept_open_by.items.size") == 0
+
+    _ = (
+      hangar.sign(mo, "A", "opening"),
+      scene.finish(mo, behind[0]),
+      hangar.replan(behind[1], "defer"),
+    )
+    first_page = mo.get("{panel_a}?limit=1")
+    expect first_page.text_at("is_open") == "true"
+    expect first_page.int_at("kept_open_by.items.0.id") == behind[2]
+    rest = mo.get("{panel_a}?after={first_page.text_at("kept_open_by.next")}")
+    expect rest.json_at("kept_open_by.items") == "[{mo.get("/jobs/{behind[3]}").body}]"
+
+    // With no job left, it's open until its closing is signed.
+    _ = (hangar.replan(behind[2], "cancel"), hangar.replan(behind[3], "cancel"))
+    expect mo.get(panel_a).text_at("is_open") == "true"
+    expect mo.get(panel_a).int_at("kept_open_by.items.size") == 0
+    _ = hangar.sign(mo, "A", "closing")
+    expect mo.get(panel_a).text_at("is_open") == "false"
+    expect mo.get(panel_a).text_at("step_set.next_step") == "inspection"
+  })
+}
+
+test "an unknown aircraft, or a misspelled panel, isn't reported as closed" {
+  with_hangar(hangar => {
+    expect hangar.mo.get("/aircraft/GABCD/panels/A").status() == 404
+    expect hangar.mo.get("/aircraft/G-ABCD/panels/a").status() == 404
+  })
+}
