@@ -1,5 +1,6 @@
 // Shows the sets of steps.
 import json { Json }
+import sql
 import server/db { Page, Tx }
 import server/http { SignedIn }
 import server/owned
@@ -49,7 +50,15 @@ pub fn under_way(edit tx: Tx, aircraft: Str, panel: Str) -> StepSet? {
     """)
 }
 
-data Filter is http.Query { panel: Code? = none }
+fn waits_for(step: Step) -> sql.Where<StepSets> {
+  match step {
+    :opening => "opened_by is null"
+    :closing => "opened_by is not null and closed_by is null"
+    :inspection => "closed_by is not null and inspected_by is null"
+  }
+}
+
+data Filter is http.Query { panel: Code? = none, next_step: Step? = none }
 
 fn list_sets(
   _: SignedIn<Text>,
@@ -61,6 +70,7 @@ fn list_sets(
   visit = visits.find(edit tx, visit_id)
   var rows = access.step_sets().where("visit_id = {visit.id}")
   if filter.panel is some(panel) { rows = rows.where("panel = {panel}") }
+  if filter.next_step is some(step) { rows = rows.where(waits_for(step)) }
   page = tx.page<StepSet>(rows, "panel, id", paging.page())
   Page { items: page.items.map(view), next: page.next }
 }

@@ -1,5 +1,6 @@
 // A visit is one stay of an aircraft in the hangar.
 import error
+import format
 import json { Json }
 import sql { Row }
 import server/db { Page, Tx }
@@ -14,6 +15,7 @@ import ./names { Code, Title }
 pub fn add_routes(edit router: http.Router<Text>) {
   router.change("POST /visits", add_visit)
   router.read("GET /visits", list_visits)
+  router.query("GET /visits/:id", show_visit)
 }
 
 data NewVisit is Json { aircraft: Code, title: Title }
@@ -37,4 +39,20 @@ fn list_visits(_: SignedIn<Text>, filter: Filter, paging: owned.Wanted<100>) -> 
   var rows = access.visits()
   if filter.aircraft is some(aircraft) { rows = rows.where("aircraft = {aircraft}") }
   db.page<Visit>(rows, "id", paging.page())
+}
+
+data WorkLeft is Json, Row { jobs: Int, openings: Int, closings: Int, inspections: Int }
+data Progress is Json { visit: format.Flat<Visit>, work_left: WorkLeft }
+
+fn show_visit(_: SignedIn<Text>, edit tx: Tx, id: Int) -> Progress {
+  visit = find(edit tx, id)
+  work_left = row.required(tx.one<WorkLeft>("""
+    select
+      (select count(*) from {access.jobs()} where visit_id = {id} and status = 'planned') as jobs,
+      count(*) - count(opened_by) as openings,
+      count(*) - count(closed_by) as closings,
+      count(*) - count(inspected_by) as inspections
+    from {access.step_sets()} where visit_id = {id}
+    """))
+  Progress { visit: format.Flat(visit), work_left }
 }

@@ -15,3 +15,20 @@ test "planners add visits, and anyone can list an aircraft's" {
       == `[{"id":2,"aircraft":"N123","title":"C check"}]`
   })
 }
+
+test "a visit shows the work that's left" {
+  scene.with_hangar(hangar => {
+    (mo, visit) = (hangar.mo, "/visits/{hangar.visit}")
+    (job, _) = (hangar.add_job(["A", "B"]), hangar.add_job(["C"]))
+    _ = (hangar.sign(mo, "A", "opening"), hangar.sign(mo, "B", "opening"))
+    _ = (scene.finish(mo, job), hangar.sign(mo, "A", "closing"))
+
+    expect mo.get(visit).text_at("aircraft") == "G-ABCD"
+    expect mo.get(visit).json_at("work_left")
+      == `{"jobs":1,"openings":1,"closings":2,"inspections":3}`
+    for (step, panel) in [("opening", "C"), ("closing", "B"), ("inspection", "A")] {
+      due = mo.get("{visit}/step-sets?next_step={step}")
+      expect due.int_at("items.size") == 1 and due.text_at("items.0.panel") == panel
+    }
+  })
+}
