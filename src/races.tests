@@ -1,0 +1,88 @@
+// Several people act at once, and things fail. Each `simulate` runs many times, with another order
+// or another fault.
+import keys { KeyChecks }
+import tasks
+import server/scenarios { Reply }
+import ./scene { Hangar, server_keys, with_hangar }
+
+with scenarios, Keys, KeyChecks = server_keys()
+
+fn at_once(count: Size, request: concurrent fn(Int) -> Reply) -> List<Int> {
+  simulate(only: [], () => tasks.map_index(count, i => request(i).status()))
+}
+
+fn add_another(hangar: Hangar) -> Reply {
+  hangar.pat.post("/visits/{hangar.visit}/jobs", `{"template":"JOB"}`)
+}
+
+test "jobs that are added at once share one set" {
+  with_hangar(hangar => {
+    _ = scene.put_template(hangar.pat, "JOB", ["A", "B"])
+    expect at_once(3, _ => add_another(hangar)) == [201, 201, 201]
+    expect hangar.plan() == "A opening, B opening"
+  })
+}
+
+test "jobs that are canceled at once leave no steps behind" {
+  with_hangar(hangar => {
+    jobs = [hangar.add_job(["A"]), hangar.add_job(["A"])]
+    expect at_once(2, i => hangar.replan(jobs[i], "cancel")) == [200, 200]
+    expect hangar.plan() == ""
+  })
+}
+
+test "an opening that races its job's cancellation is either refused or keeps its closing" {
+  with_hangar(hangar => {
+    job = hangar.add_job(["A"])
+    statuses = at_once(2, i => if i == 0 {
+      scene.sign(hangar.mo, 1, "opening")
+    } else {
+      hangar.replan(job, "cancel")
+    })
+
+    expect (statuses, hangar.plan()[..]) is ([200, 200], "A closing") | ([404, 200], "")
+  })
+}
+
+test "a job that races a closing either stops it or gets a fresh opening" {
+  with_hangar(hangar => {
+    job = hangar.add_job(["A"])
+    _ = (scene.sign(hangar.mo, 1, "opening"), scene.finish(hangar.mo, job))
+    statuses = at_once(2, i => if i == 0 {
+      scene.sign(hangar.mo, 1, "closing")
+    } else {
+      add_another(hangar)
+    })
+
+    expect (statuses, hangar.plan()[..]) is ([409, 201], "A closing")
+      | ([200, 201], "A inspection, A opening")
+  })
+}
+
+test "of two people who open a panel at once, in one visit or in two, only one signs" {
+  with_hangar(hangar => {
+    twin = Hangar { ..hangar, visit: scene.add_visit(hangar.pat) }
+    _ = (hangar.add_job(["A"]), twin.add_job(["A"]))
+    (crew, sets) = ([hangar.mo, hangar.ida], [1, each(1, 2)])
+    expect at_once(2, i => scene.sign(crew[i], sets[i], "opening")).sorted() == [200, 409]
+  })
+}
+
+test "whatever fails, a retried job is added once, and an acknowledged signature is kept" {
+  set_time_limit(5m)
+  with_hangar(hangar => {
+    _ = hangar.add_job(["A"])
+    retrying = Hangar {
+      ..hangar,
+      pat: hangar.pat.with_header("idempotency-key", "add"),
+      mo: hangar.mo.with_header("idempotency-key", "open"),
+    }
+
+    (_, signed) = simulate(() => (add_another(retrying), scene.sign(retrying.mo, 1, "opening")))
+    if signed.end is :status(200) { expect hangar.plan() == "A closing" }
+
+    expect add_another(retrying).status() == 201
+    expect scene.sign(retrying.mo, 1, "opening").status() == 200
+    expect hangar.mo.get("/aircraft/G-ABCD/panels/A").int_at("kept_open_by.items.size") == 2
+  })
+}
