@@ -1,0 +1,77 @@
+// These find each route by themselves, including any that's added later.
+import arrays
+import keys { KeyChecks }
+import server/access_test { Customer }
+import server/request_search
+import server/scenarios
+import server/test_db
+import ./scene { Hangar, server_keys }
+
+with scenarios, Keys, KeyChecks = server_keys()
+
+// These accounts are there from the start, since a replayed request can't follow a new token.
+const crew_accounts: Sql = """
+  insert into account (name, role, token_hash)
+  select role, role, sha256(convert_to('the token of the ' || role, 'utf8'))
+  from unnest(array['planner', 'mechanic', 'inspector']) as role
+  """
+
+fn with_crew(steps: fn()) { scene.with_server(inserts: [crew_accounts], steps) }
+
+// Everyone works in one hangar, so a "customer" is only an aircraft.
+fn set_up_aircraft(name: Str) -> Customer {
+  [pat, mo, ida] = arrays.map(
+    ["planner", "mechanic", "inspector"],
+    role => scene.with_token(role, "the token of the {role}"),
+  )
+  aircraft = name.upper_ascii()
+  hangar = Hangar { pat, mo, ida, visit: scene.add_visit(pat, aircraft) }
+
+  // A is inspected, B is closed, C is open with no job left, D is kept open, and E is unopened.
+  (done, dropped) = (hangar.add_job(["A", "B"]), hangar.add_job(["C"]))
+  (wavering, moved) = (hangar.add_job(["E"]), hangar.add_job(["A", "E"]))
+  _ = (hangar.add_job(["D"]), hangar.add_job(["D", "E"]))
+  for panel in ["A", "B", "C", "D"] { _ = hangar.sign(mo, panel, "opening") }
+  for action in ["defer", "resume", "defer"] { _ = hangar.replan(wavering, action) }
+  _ = (hangar.move(moved, scene.add_visit(pat, aircraft)), hangar.replan(dropped, "cancel"))
+  _ = (scene.finish(mo, done), hangar.sign(mo, "A", "closing"), hangar.sign(mo, "B", "closing"))
+  _ = hangar.sign(ida, "A", "inspection")
+  expect hangar.plan() == "A done, B inspection, C closing, D closing, E opening"
+
+  _ = (mo.get("/aircraft/{aircraft}/panels/D"), mo.get("/templates/JOB"))
+  _ = scene.put_template(pat, "OTHER", [])
+  visit = "/visits/{hangar.visit}"
+  for list in ["/accounts", "/templates", "/visits", "{visit}/jobs", "{visit}/step-sets"] {
+    expect mo.get("{list}?after={mo.get("{list}?limit=1").text_at("next")}").status() == 200
+  }
+
+  Customer {
+    people: [pat, ida, mo],
+    staff: [scene.admin()],
+    staff_only: ["POST PATCH DELETE /accounts/*"],
+    refused: [
+      (pat, "POST /step-sets/*"),
+      (pat, "POST /jobs/:id/finish"),
+      (mo, "POST PUT /* except /step-sets/:id/opening /step-sets/:id/closing /jobs/:id/finish"),
+      (ida, "POST PUT /* except /step-sets/* /jobs/:id/finish"),
+      (scene.admin(), "POST PUT /* except /accounts/*"),
+    ],
+    never_changes: [
+      ([pat], "select * from step_set where opened_by is not null"),
+      ([pat], "select * from job where status = 'finished'"),
+      ([mo], "select * from step_set where inspected_by is not null"),
+      ([mo, ida], "select * from need"),
+    ],
+  }
+}
+
+test "each route keeps to its roles" {
+  set_time_limit(5m)
+  access_test.run(with_crew, set_up_aircraft, [:shared("/*")], read_rows: test_db.rows)
+}
+
+// A request that broke one of the database's rules would get a 500.
+test "no request makes the server fail" (seed: request_search.Seed) {
+  set_time_limit(5m)
+  request_search.run(with_crew, seed, set_up_aircraft)
+}
