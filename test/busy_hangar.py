@@ -1,0 +1,130 @@
+#!/usr/bin/env python3
+"""Two real copies of the server share a database, while many people work on one aircraft at once.
+
+Every request has to succeed. Then the largest job goes through each route. JOBS sets the size.
+"""
+import http.client
+import json
+import os
+import random
+import subprocess
+import time
+from concurrent.futures import ThreadPoolExecutor
+
+ADMIN = "an admin token for this test"
+PORTS = [int(os.environ["PORT"]), int(os.environ["PORT"]) + 1]
+JOBS = int(os.environ.get("JOBS", 300))
+PEOPLE_AT_ONCE = 16
+
+
+def call(token, method, path, body=None, port=None):
+    connection = http.client.HTTPConnection("127.0.0.1", port or random.choice(PORTS), timeout=60)
+    headers = {"authorization": f"Bearer {token}", "content-type": "application/json"}
+    connection.request(method, path, None if body is None else json.dumps(body), headers)
+    reply = connection.getresponse()
+    text = reply.read()
+    connection.close()
+    assert reply.status in (200, 201), (method, path, reply.status, text)
+    return json.loads(text)
+
+
+def wait_until_up(port):
+    deadline = time.monotonic() + 60
+    while True:
+        try:
+            return call(ADMIN, "GET", "/accounts", port=port)
+        except ConnectionError:
+            assert time.monotonic() < deadline, "the server didn't start"
+            time.sleep(0.1)
+
+
+def add_person(role):
+    account = call(ADMIN, "POST", "/accounts", {"name": role, "role": role})
+    return call(ADMIN, "POST", f"/accounts/{account['id']}/token")["token"]
+
+
+def every(path):
+    page = call(ADMIN, "GET", path)
+    items = page["items"]
+    while page.get("next"):
+        page = call(ADMIN, "GET", f"{path}?after={page['next']}")
+        items += page["items"]
+    return items
+
+
+def at_once(name, work, items):
+    began = time.monotonic()
+    with ThreadPoolExecutor(PEOPLE_AT_ONCE) as pool:
+        results = list(pool.map(work, items))
+    print(f"{name}: {len(results)} in {time.monotonic() - began:.2f} s", flush=True)
+    return results
+
+
+def work_through(crew, aircraft, templates, count):
+    """Plans `count` jobs, takes a quarter of them out again, and signs all that's left."""
+    planner, mechanic, inspector = crew
+    visit, later = (
+        call(planner, "POST", "/visits", {"aircraft": aircraft, "title": title})["id"]
+        for title in ("C check", "Next check")
+    )
+
+    def add(n):
+        return call(planner, "POST", f"/visits/{visit}/jobs", {"template": templates[n % len(templates)]})
+
+    def take_out(job):
+        call(planner, "POST", f"/jobs/{job['id']}/defer")
+        call(planner, "POST", f"/jobs/{job['id']}/resume")
+        call(planner, "POST", f"/jobs/{job['id']}/move", {"visit_id": later})
+        call(planner, "POST", f"/jobs/{job['id']}/cancel")
+
+    def sign(token, step):
+        at_once(step, lambda each: call(token, "POST", f"/step-sets/{each['id']}/{step}"), sets)
+
+    jobs = at_once("add", add, range(count))
+    at_once("defer, resume, move and cancel", take_out, jobs[: count // 4])
+    kept = jobs[count // 4 :]
+    assert len(every(f"/visits/{visit}/jobs")) == len(kept)
+    assert every(f"/visits/{later}/step-sets") == []
+    sets = every(f"/visits/{visit}/step-sets")
+    assert sorted(each["panel"] for each in sets) == sorted({p for job in kept for p in job["panels"]})
+
+    sign(mechanic, "opening")
+    panel = sets[0]["panel"]
+    holding = call(mechanic, "GET", f"/aircraft/{aircraft}/panels/{panel}")["kept_open_by"]["items"]
+    assert [job["id"] for job in holding] == sorted(j["id"] for j in kept if panel in j["panels"])[:100]
+
+    at_once("finish", lambda job: call(mechanic, "POST", f"/jobs/{job['id']}/finish"), kept)
+    sign(mechanic, "closing")
+    sign(inspector, "inspection")
+    assert set(call(planner, "GET", f"/visits/{visit}")["work_left"].values()) == {0}
+
+
+def run():
+    crew = [add_person(role) for role in ("planner", "mechanic", "inspector")]
+    rng = random.Random(1)
+    templates = [f"T{n}" for n in range(JOBS // 5)]
+    for code in templates:
+        panels = ["HATCH"] + [f"P{n}" for n in rng.sample(range(JOBS // 5), 4)]
+        call(crew[0], "PUT", f"/templates/{code}", {"title": code, "panels": panels})
+    work_through(crew, "G-ABCD", templates, JOBS)
+
+    print("The largest job:")
+    longest = "X" * 40
+    panels = [f"{n:040}" for n in range(200)]
+    call(crew[0], "PUT", f"/templates/{longest}", {"title": "\U0001f6e9" * 200, "panels": panels})
+    work_through(crew, longest, [longest], max(8, JOBS // 35))
+
+
+servers = []
+try:
+    for port in PORTS:
+        settings = dict(os.environ, PORT=str(port), ADMIN_TOKEN=ADMIN)
+        with open(f"server-{port}.log", "w") as log:
+            servers.append(subprocess.Popen([os.environ["PROGRAM"]], env=settings, stdout=log, stderr=log))
+    for port in PORTS:
+        wait_until_up(port)
+    run()
+finally:
+    for server in servers:
+        server.terminate()
+        server.wait()
