@@ -8,3 +8,7 @@ limits src/main.stet
   // One file says who may change each table.
   only src/access may use server/tables
   nobody may use db.unchecked
+
+  // Steps are added and removed in one place, and signed in one other.
+  only src/planning may use src/access.step_sets_for, src/access.needs_for
+  only src/signing may use src/access.step_sets_to_sign, src/access.jobs_to_sign
