@@ -67,6 +67,11 @@ test "the database refuses a write that breaks a rule" {
       "update job set status = 'finished', finished_by = 2, finished_at = now() where id = 1",
     ])
 
+    expect_refused("job_is_finished_behind_open_panels", [
+      "insert into job values (5, 1, 'JOB', 'JOB', array['A'], 'finished', 2, now())",
+      "insert into need values (5, 1, 'A', 1)",
+    ])
+
     expect_refused("job_has_its_steps", ["update job set status = 'planned' where id = 4"])
     expect_refused("unopened_set_is_needed", [
       "delete from need where job_id = 1",
