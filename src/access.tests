@@ -1,9 +1,8 @@
 // These find each route by themselves, including any that's added later.
-import arrays
 import keys { KeyChecks }
 import server/access_test { Customer }
 import server/request_search
-import server/scenarios
+import server/scenarios { TestClient }
 import server/test_db
 import ./scene { Hangar, server_keys }
 
@@ -18,12 +17,11 @@ const crew_accounts: Sql = """
 
 fn with_crew(steps: fn()) { scene.with_server(inserts: [crew_accounts], steps) }
 
+fn crew_member(role: Str) -> TestClient { scene.with_token(role, "the token of the {role}") }
+
 // Everyone works in one hangar, so a "customer" is only an aircraft.
 fn set_up_aircraft(name: Str) -> Customer {
-  [pat, mo, ida] = arrays.map(
-    ["planner", "mechanic", "inspector"],
-    role => scene.with_token(role, "the token of the {role}"),
-  )
+  (pat, mo, ida) = (crew_member("planner"), crew_member("mechanic"), crew_member("inspector"))
   aircraft = name.upper_ascii()
   hangar = Hangar { pat, mo, ida, visit: scene.add_visit(pat, aircraft) }
 
@@ -73,5 +71,5 @@ test "each route keeps to its roles" {
 // A request that broke one of the database's rules would get a 500.
 test "no request makes the server fail" (seed: request_search.Seed) {
   set_time_limit(5m)
-  request_search.run(with_crew, seed, set_up_aircraft)
+  request_search.run(with_crew, seed, set_up_aircraft, requests: 200)
 }
