@@ -17,3 +17,14 @@ SPEC.md is silent on these. Each has the answer that the program gives today.
 5. Every planned job has steps for each of its panels. A visit's jobs share one set for a panel, and an unsigned set that no job needs is removed.
 6. Work is signed in the order that it can be done: the opening, the jobs, the closing, and then the inspection.
 7. Only planners plan, only mechanics and inspectors sign work, and only inspectors inspect.
+
+## Other rules
+- Canceling a job is final. To get the work back, copy its template again.
+- Moving a deferred job makes it planned in its new visit.
+- A template may be copied into a visit more than once, and each copy is its own job.
+- Revising a template doesn't change the jobs that were copied from it, even when they're resumed or moved.
+- A template's panels are kept sorted, and one that's listed twice counts once. It may have none.
+- There's no catalog of panels or aircraft. A panel that has never been opened is reported as not open, and an aircraft with no visits gets 404.
+- A signature has the server's time and the caller's account. Nobody signs for someone else.
+- Accounts, templates, visits and jobs are never deleted, and two accounts can't have the same name.
+- The admin has no account, and can neither plan nor sign.

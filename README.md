@@ -1,3 +1,80 @@
 # Shared hangar access tasks
 
-An HTTP service on Postgres that merges the panel openings shared by maintenance jobs. SPEC.md describes it.
+An HTTP service, on Postgres, that merges the panel openings shared by maintenance jobs. Planners copy job templates into a visit, and the visit gets one *set* of steps for each panel: its opening, its closing and its inspection. As jobs are added, deferred, moved or canceled, needless sets are removed and fresh openings are added. Mechanics and inspectors sign the steps, and can ask which jobs are keeping a panel open.
+
+NOTES.md has the rules, and the questions that SPEC.md leaves open.
+
+## Running it
+It needs Postgres 14 or later. Build it with `stet release`, and then:
+
+    export ADMIN_TOKEN=$(openssl rand -hex 16)
+    kit/bin/with-database out/main &
+
+That serves http://127.0.0.1:8080 on a development database. In production, set `DATABASE_URL` and run `out/main` by itself, with `HOST`, `PORT` and `HOSTS` (the names that it answers to) as you need. It creates its own tables, and several copies can share a database.
+
+Once it's up, this plans two jobs behind one panel, opens it, and asks what's keeping it open:
+
+    call() { curl -s -X "$2" "127.0.0.1:8080$3" -H "Authorization: Bearer $1" ${4:+--json "$4"}; echo; }
+    call $ADMIN_TOKEN POST /accounts '{"name": "Pat", "role": "planner"}'
+    call $ADMIN_TOKEN POST /accounts '{"name": "Mo", "role": "mechanic"}'
+    pat=$(call $ADMIN_TOKEN POST /accounts/1/token | cut -d'"' -f4)
+    mo=$(call $ADMIN_TOKEN POST /accounts/2/token | cut -d'"' -f4)
+
+    call $pat PUT /templates/PUMP '{"title": "Replace the pump", "panels": ["191AL", "192AR"]}'
+    call $pat PUT /templates/DUCT '{"title": "Check the duct", "panels": ["191AL"]}'
+    call $pat POST /visits '{"aircraft": "G-ABCD", "title": "C check"}'
+    call $pat POST /visits/1/jobs '{"template": "PUMP"}'
+    call $pat POST /visits/1/jobs '{"template": "DUCT"}'
+
+    call $mo GET /visits/1/step-sets          # two sets, since 191AL is shared
+    call $mo POST /step-sets/1/opening
+    call $mo GET /aircraft/G-ABCD/panels/191AL   # both jobs keep it open
+    call $mo POST /step-sets/1/closing        # refused, with jobs_unfinished
+
+## Routes
+Each takes a bearer token, apart from `GET /healthz`. Anyone who's signed in may read everything.
+
+| Who | Route | What it does |
+|-|-|-|
+| Admin | `POST /accounts` `{name, role}` | Adds a `planner`, a `mechanic` or an `inspector` |
+| | `PATCH /accounts/:id` `{role}` | Changes their role |
+| | `POST` or `DELETE /accounts/:id/token` | Replaces or revokes their token |
+| Planner | `PUT /templates/:code` `{title, panels}` | Adds or revises a template |
+| | `POST /visits` `{aircraft, title}` | Adds a visit |
+| | `POST /visits/:id/jobs` `{template}` | Copies a template into the visit, as a `planned` job |
+| | `POST /jobs/:id/defer`, `/resume` or `/cancel` | Makes the job `deferred`, `planned` again or `canceled` |
+| | `POST /jobs/:id/move` `{visit_id}` | Plans it in another visit of the same aircraft |
+| Mechanic or inspector | `POST /step-sets/:id/opening` or `/closing` | Signs that step |
+| | `POST /jobs/:id/finish` | Signs the job as `finished`, while all of its panels are open |
+| Inspector | `POST /step-sets/:id/inspection` | Signs the inspection |
+| Anyone | `GET /aircraft/:aircraft/panels/:panel` | Says whether the panel is open, and which jobs keep it so |
+| | `GET /visits/:id` | Counts the visit's unfinished jobs and unsigned steps |
+| | `GET /visits/:id/step-sets?panel=&next_step=` | Lists its sets. `next_step=closing` gives its open panels |
+| | `GET /visits/:id/jobs?panel=&status=` | Lists its jobs |
+| | `GET /accounts`, `/templates`, `/templates/:code`, `/visits?aircraft=`, `/jobs/:id` | Lists or shows those |
+
+- A panel, an aircraft or a template's code is 1 to 40 capital letters, digits and hyphens. A template has up to 200 panels. A title has up to 200 characters, and a person's name up to 100.
+- A list has up to 100 `items`. Pass its `next` as `?after=` to get the rest.
+- A write that's repeated with the same `Idempotency-Key` header is done once, apart from replacing a token.
+- A refusal is a 409 with an `error` and a `code`: `already_signed`, `out_of_order`, `panel_held`, `jobs_unfinished`, `own_work`, `panel_not_open`, `wrong_status`, `same_visit`, `other_aircraft` or `name_taken`.
+
+## What's proved, checked and tested
+**Proved,** of the decisions in src/steps.stet and src/job_status.stet, for any facts that they're given:
+- A set is chosen for removal exactly when it's unopened and no job needs it. So an opened panel's closing never is.
+- A new job joins a set for its own panel that hasn't been closed, whenever there is one.
+- A closing is refused while the set has an unfinished job.
+- An inspection is refused to whoever signed the set's opening, its closing or one of its jobs.
+- Signing skips no step and replaces no signature. If a set's earlier steps were signed in order, its next is refused only for the reasons above, or because an earlier opening of the panel hasn't been inspected.
+- No action is allowed on a finished job, and only a planned job can be finished.
+
+Reading those facts from the database, such as which jobs are unfinished and who signed them, and saving the decisions, is only tested.
+
+**Checked by the database at every commit** (src/database.stet), whichever route or program writes:
+- Signed steps and signed jobs aren't deleted or changed. A closing is in the same row as its opening.
+- No closed set has an unfinished job, and no inspector has signed the same set's other steps or its jobs.
+- Each planned job has a set for each of its panels. A visit has at most one unclosed set for a panel, and no unopened set without a job.
+- A set's steps are signed in order, and a job only once its panels have been opened. An aircraft's panel has one uninspected opening at a time.
+
+**Only tested:** who may call each route, the answers to reads, that a job stays with its aircraft, and retries. The tests compare the server with a plain model over random days of work, race people against each other, crash the server and lose its replies, and load two real copies at once (test/busy_hangar.py).
+
+"Own work" goes by account, so the admin has to give each person just one.
