@@ -137,13 +137,15 @@ pub Migrations is db.Schema {
           where need.step_set_id = step_set.id and job.status = 'planned')
         """,
     ),
-    db_rules.always(
+    db_rules.on_insert("job_is_added_unsigned", "job", "new.status <> 'finished'"),
+    // With `always`, signing an opening would check and lock every job behind the panel.
+    db_rules.on_update(
       "job_is_finished_behind_open_panels",
       "job",
       """
-        status <> 'finished' or not exists (
+        new.status <> 'finished' or not exists (
           select 1 from need join step_set on step_set.id = need.step_set_id
-          where need.job_id = job.id and step_set.opened_by is null)
+          where need.job_id = new.id and step_set.opened_by is null)
         """,
     ),
     db_rules.on_delete("signed_set_is_kept", "step_set", "old.opened_by is null"),

@@ -67,7 +67,7 @@ test "the database refuses a write that breaks a rule" {
       "update job set status = 'finished', finished_by = 2, finished_at = now() where id = 1",
     ])
 
-    expect_refused("job_is_finished_behind_open_panels", [
+    expect_refused("job_is_added_unsigned", [
       "insert into job values (5, 1, 'JOB', 'JOB', array['A'], 'finished', 2, now())",
       "insert into need values (5, 1, 'A', 1)",
     ])
