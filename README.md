@@ -67,7 +67,7 @@ Each takes a bearer token, apart from `GET /healthz`. Anyone who's signed in may
 - Signing skips no step and replaces no signature. If a set's earlier steps were signed in order, its next is refused only for the reasons above, or because an earlier opening of the panel hasn't been inspected.
 - No action is allowed on a finished job, and only a planned job can be finished.
 
-Reading those facts from the database, such as which jobs are unfinished and who signed them, and saving the decisions, is only tested.
+It's also proved that no route changes a job or a step before its transaction has locked an aircraft. Locking the right one, reading the facts after that (such as which jobs are unfinished and who signed them) and saving the decisions are only tested.
 
 **Checked by the database at every commit** (src/database.stet), whichever route or program writes:
 - Signed steps and signed jobs aren't deleted or changed. A closing is in the same row as its opening.

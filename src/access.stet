@@ -8,6 +8,7 @@ import sql { Row }
 import server/auth
 import server/db { Tx }
 import server/http { SignedIn, Staff }
+import server/row
 import server/row_ids { Id }
 import server/tables
 import server/verbs
@@ -103,6 +104,20 @@ pub Templates is row_ids.Table {
 
 pub fn templates() -> sql.Rows<Templates> { Templates.rows().read_only() }
 pub fn templates_for(_: Planner) -> sql.Writable<Templates, sql.Everyone> { Templates.rows() }
+
+pub type Aircraft {}
+Aircraft is tables.Shared { name = "aircraft" }
+
+pub fn aircraft() -> sql.Rows<Aircraft> { Aircraft.rows().read_only() }
+pub fn aircraft_for(_: Planner) -> sql.Writable<Aircraft, sql.Everyone> { Aircraft.rows() }
+
+// Waits for the other changes to this aircraft's jobs and steps, and holds off any more until the
+// commit. So what's read after this stays true, and what was read before it has to be read again.
+pub fn lock_aircraft(edit tx: Tx, registration: Str) {
+  _ = row.required(tx.one<Text>("""
+    select registration from {Aircraft.rows()} where registration = {registration} for no key update
+    """))
+}
 
 pub type Visits {}
 

@@ -25,12 +25,13 @@ pub Migrations is db.Schema {
       "create_template",
       "create table template (code text primary key, title text not null, panels text[] not null)",
     ),
+    db.step("create_aircraft", "create table aircraft (registration text primary key)"),
     db.step(
       "create_visit",
       """
         create table visit (
           id bigserial primary key,
-          aircraft text not null,
+          aircraft text not null references aircraft,
           title text not null,
           unique (aircraft, id))
         """,

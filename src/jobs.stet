@@ -44,6 +44,13 @@ pub fn find(edit tx: Tx, id: Int) -> Job {
   tx.find<Job>(access.jobs(), id) else fail error.not_found("There's no such job.")
 }
 
+// Locks the job's aircraft, and returns the job as it is after that wait. It may have moved
+// meanwhile, but never to another aircraft.
+pub fn lock(edit tx: Tx, id: Int) -> Job {
+  _ = visits.lock(edit tx, find(edit tx, id).visit_id)
+  find(edit tx, id)
+}
+
 // The planned and finished jobs that share a set of steps.
 pub fn relying_on(set_id: Int) -> sql.Rows<Jobs> {
   access.jobs()
@@ -53,7 +60,7 @@ pub fn relying_on(set_id: Int) -> sql.Rows<Jobs> {
 data NewJob is Json { template: Code }
 
 fn add_job(planner: Planner, edit tx: Tx, visit_id: Int, new: NewJob) -> Created<Job> {
-  visit = visits.find(edit tx, visit_id)
+  visit = visits.lock(edit tx, visit_id)
   template = templates.find(edit tx, new.template)
   job = row.required(tx.execute_one<Job>("""
     insert into {access.jobs_for(planner)} (visit_id, template, title, panels, status)
@@ -106,7 +113,7 @@ fn move_job(planner: Planner, edit tx: Tx, id: Int, move: Move) -> Job {
 
 // Takes the job off its steps, and gives it steps again if it ends up planned.
 fn replan(edit tx: Tx, planner: Planner, id: Int, action: Action, moves_to: Int? = none) -> Job {
-  job = find(edit tx, id)
+  job = lock(edit tx, id)
   status = job.status_after(action)
   home = visits.find(edit tx, job.visit_id)
   visit = if moves_to is some(visit_id) { destination(edit tx, home, visit_id) } else { home }

@@ -17,6 +17,13 @@ import ./jobs
 import ./visits
 import ./templates
 
+// No route changes a job or a step until its transaction has locked an aircraft.
+claim before access.jobs_for(_) inside db.change { access.lock_aircraft returned _ }
+claim before access.jobs_to_sign(_) inside db.change { access.lock_aircraft returned _ }
+claim before access.needs_for(_) inside db.change { access.lock_aircraft returned _ }
+claim before access.step_sets_for(_) inside db.change { access.lock_aircraft returned _ }
+claim before access.step_sets_to_sign(_) inside db.change { access.lock_aircraft returned _ }
+
 fn add_routes(edit router: http.Router<Text>) {
   accounts.add_routes(edit router)
   templates.add_routes(edit router)
@@ -43,9 +50,9 @@ pub fn main() {
   // Check the settings first, since a migration can't be undone.
   http_config.validate(host)
 
-  // Transactions behave as if they ran one at a time, across all copies of the server. So what a
-  // handler has checked is still true when it commits.
-  var opened = db.open_from_settings(db.all_serializable())
+  // An aircraft's changes take turns by its lock. They read the same few rows, so serializable
+  // transactions would keep being rolled back, and some would run out of tries.
+  var opened = db.open_from_settings(db.all_read_committed())
   opened.migrate<database.Migrations>()
 
   cores.each(config.core_count(port), _ => {

@@ -26,7 +26,7 @@ fn show_panel(
   paging: owned.Wanted<100>,
 ) -> PanelView {
   // A mistyped aircraft mustn't look as if its panels were all closed.
-  if tx.one<Int>("select id from {access.visits()} where aircraft = {aircraft} limit 1") is none {
+  if tx.one<Int>("select 1 from {access.aircraft()} where registration = {aircraft}") is none {
     fail error.not_found("That aircraft has no visits.")
   }
 

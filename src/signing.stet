@@ -30,17 +30,16 @@ fn sign_inspection(inspector: Inspector, edit tx: Tx, id: Int) -> SetView {
 }
 
 fn sign_step(edit tx: Tx, signer: Signer, id: Int, step: Step) -> SetView {
-  set = tx.find<StepSet>(access.step_sets(), id)
-    else fail error.not_found("There's no such set of steps.")
-  facts = facts_about(edit tx, set)
+  visit = visits.lock(edit tx, step_sets.find(edit tx, id).visit_id)
+  set = step_sets.find(edit tx, id)  // It may have been signed or removed during the wait.
+  facts = facts_about(edit tx, visit.aircraft, set)
   signature = Signature { by: signer.id, at: Clock.now() }
   signed = steps.sign(set, step, signature, facts) catch refusal { fail explain(refusal) }
   tx.save(access.step_sets_to_sign(signer), set, signed)
   step_sets.view(signed)
 }
 
-fn facts_about(edit tx: Tx, set: StepSet) -> Facts {
-  aircraft = visits.find(edit tx, set.visit_id).aircraft
+fn facts_about(edit tx: Tx, aircraft: Str, set: StepSet) -> Facts {
   behind = jobs.relying_on(set.id)
   Facts {
     panel_held_by: step_sets.under_way(edit tx, aircraft, set.panel)?.visit_id,
@@ -69,7 +68,7 @@ fn explain(refusal: Refusal) -> error.Error {
 }
 
 fn finish_job(signer: Signer, edit tx: Tx, id: Int) -> Job {
-  job = jobs.find(edit tx, id)
+  job = jobs.lock(edit tx, id)
   status = job.status_after(:finish)
   sets = tx.all<StepSet>("""
     select * from {access.step_sets()}

@@ -1,4 +1,5 @@
-// Shows the sets of steps.
+// Finds and shows the sets of steps.
+import error
 import json { Json }
 import sql
 import server/db { Page, Tx }
@@ -39,6 +40,12 @@ pub fn view(set: StepSet) -> SetView {
       StepView { step, signed_by, signed_at }
     }),
   }
+}
+
+// Fails with 404 if there's no such set, as when it has been removed.
+pub fn find(edit tx: Tx, id: Int) -> StepSet {
+  tx.find<StepSet>(access.step_sets(), id)
+    else fail error.not_found("There's no such set of steps.")
 }
 
 // The set that has opened this panel and hasn't been inspected yet, in any of the aircraft's

@@ -26,7 +26,18 @@ pub fn find(edit tx: Tx, id: Int) -> Visit {
   tx.find<Visit>(access.visits(), id) else fail error.not_found("There's no such visit.")
 }
 
+// Like `find`, but also locks the visit's aircraft.
+pub fn lock(edit tx: Tx, id: Int) -> Visit {
+  visit = find(edit tx, id)
+  access.lock_aircraft(edit tx, visit.aircraft)
+  visit
+}
+
 fn add_visit(planner: Planner, edit tx: Tx, new: NewVisit) -> Created<Visit> {
+  tx.execute("""
+    insert into {access.aircraft_for(planner)} (registration) values ({new.aircraft})
+    on conflict (registration) do nothing
+    """)
   Created(row.required(tx.execute_one<Visit>("""
     insert into {access.visits_for(planner)} (aircraft, title) values ({new.aircraft}, {new.title})
     returning *
