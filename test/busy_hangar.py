@@ -1,7 +1,8 @@
 #!/usr/bin/env python3
 """Two real copies of the server share a database, while many people work on one aircraft at once.
 
-Every request has to succeed. Then the largest job goes through each route. JOBS sets the size.
+Every request has to succeed. Then signatures race changes of plan, and the largest job goes through
+each route. JOBS sets the size.
 """
 import http.client
 import json
@@ -17,14 +18,19 @@ JOBS = int(os.environ.get("JOBS", 300))
 PEOPLE_AT_ONCE = 16
 
 
-def call(token, method, path, body=None, port=None):
+def send(token, method, path, body=None, port=None):
     connection = http.client.HTTPConnection("127.0.0.1", port or random.choice(PORTS), timeout=60)
     headers = {"authorization": f"Bearer {token}", "content-type": "application/json"}
     connection.request(method, path, None if body is None else json.dumps(body), headers)
     reply = connection.getresponse()
     text = reply.read()
     connection.close()
-    assert reply.status in (200, 201), (method, path, reply.status, text)
+    return reply.status, text
+
+
+def call(token, method, path, body=None, port=None):
+    status, text = send(token, method, path, body, port)
+    assert status in (200, 201), (method, path, status, text)
     return json.loads(text)
 
 
@@ -99,6 +105,43 @@ def work_through(crew, aircraft, templates, count):
     assert set(call(planner, "GET", f"/visits/{visit}")["work_left"].values()) == {0}
 
 
+def race(*requests):
+    with ThreadPoolExecutor(len(requests)) as pool:
+        return tuple(pool.map(lambda request: send(*request)[0], requests))
+
+
+def race_signatures(crew, aircraft):
+    """Each race has to end as if one of its two requests had come first."""
+    planner, mechanic, _ = crew
+    visit = call(planner, "POST", "/visits", {"aircraft": aircraft, "title": "Races"})["id"]
+    add = (planner, "POST", f"/visits/{visit}/jobs", {"template": "DOOR"})
+
+    def sets():
+        return every(f"/visits/{visit}/step-sets")
+
+    def sign(step):
+        return (mechanic, "POST", f"/step-sets/{sets()[0]['id']}/{step}")
+
+    def next_steps():
+        return [each["next_step"] for each in sets()]
+
+    job = call(*add)["id"]
+    statuses = race(sign("opening"), (planner, "POST", f"/jobs/{job}/cancel"))
+    outcome = (statuses, next_steps())
+    assert outcome in [((200, 200), ["closing"]), ((404, 200), [])], outcome
+
+    job = call(*add)["id"]
+    if next_steps() == ["opening"]:
+        call(*sign("opening"))
+    statuses = race((mechanic, "POST", f"/jobs/{job}/finish"), (planner, "POST", f"/jobs/{job}/cancel"))
+    outcome = (statuses, call(planner, "GET", f"/jobs/{job}")["status"])
+    assert outcome in [((200, 409), "finished"), ((409, 200), "canceled")], outcome
+
+    statuses = race(sign("closing"), add)
+    outcome = (statuses, next_steps())
+    assert outcome in [((409, 201), ["closing"]), ((200, 201), ["inspection", "opening"])], outcome
+
+
 def run():
     crew = [add_person(role) for role in ("planner", "mechanic", "inspector")]
     rng = random.Random(1)
@@ -107,6 +150,10 @@ def run():
         panels = ["HATCH"] + [f"P{n}" for n in rng.sample(range(JOBS // 5), 4)]
         call(crew[0], "PUT", f"/templates/{code}", {"title": code, "panels": panels})
     work_through(crew, "G-ABCD", templates, JOBS)
+
+    call(crew[0], "PUT", "/templates/DOOR", {"title": "Door", "panels": ["DOOR"]})
+    for n in range(60):
+        race_signatures(crew, f"N{n}")
 
     print("The largest job:")
     longest = "X" * 40
