@@ -163,5 +163,26 @@ pub Migrations is db.Schema {
     ),
     db_rules.on_delete("signed_job_is_kept", "job", "old.status <> 'finished'"),
     db_rules.on_update("signed_job_is_final", "job", "old.status <> 'finished'"),
+    // A finished job's needs are the record of whose work is behind each set.
+    db_rules.on_update("need_is_final", "need", "false"),
+    db_rules.on_delete(
+      "signed_job_keeps_its_needs",
+      "need",
+      "not exists (select 1 from job where job.id = old.job_id and job.status = 'finished')",
+    ),
+    db_rules.on_insert(
+      "need_is_for_a_planned_job",
+      "need",
+      """
+        exists (
+          select 1 from job
+          where job.id = new.job_id and job.status = 'planned' and new.panel = any(job.panels))
+        """,
+    ),
+    db_rules.on_update(
+      "set_stays_in_place",
+      "step_set",
+      "(new.id, new.aircraft) = (old.id, old.aircraft)",
+    ),
   ]
 }

@@ -85,3 +85,46 @@ test "the database refuses a write that breaks a rule" {
     ])
   })
 }
+
+// Ida did job 3. If it could leave set 3, she could inspect that, and so her own work.
+test "a finished job stays behind the sets that it was signed behind" {
+  with_hangar(hangar => {
+    set_up(hangar)
+    expect hangar.add_job(["C"]) == 5  // It gets set 5, a fresh opening of C.
+
+    expect_refused("need_is_final", ["update need set step_set_id = 5 where job_id = 3"])
+    expect_refused("signed_job_keeps_its_needs", [
+      "delete from need where job_id = 3",
+      "insert into need values (3, 1, 'C', 5)",
+    ])
+
+    // The fresh set takes the id of the signed one, and so its job.
+    expect_refused("set_stays_in_place", [
+      "delete from need where job_id = 5",
+      """
+        with away as (update step_set set id = 6 where id = 3 returning id)
+        update step_set set id = 3 where id = 5 and exists (select from away)
+        """,
+      "insert into need values (5, 1, 'C', 3)",
+    ])
+    expect scene.refusal(scene.sign(hangar.ida, 3, "inspection")) == "own_work"
+  })
+}
+
+test "only a planned job joins a set, and only for one of its own panels" {
+  with_hangar(hangar => {
+    set_up(hangar)
+    deferred = hangar.add_job(["C"])
+    expect deferred == 5 and hangar.replan(deferred, "defer").status() == 200
+
+    expect_refused("need_is_for_a_planned_job", ["insert into need values (2, 1, 'A', 1)"])
+    expect_refused("need_is_for_a_planned_job", ["insert into need values (3, 1, 'B', 2)"])
+
+    // This would sign the job behind a panel that's closed already.
+    expect_refused("need_is_for_a_planned_job", [
+      "update job set status = 'planned' where id = 5",
+      "insert into need values (5, 1, 'C', 3)",
+      "update job set status = 'finished', finished_by = 2, finished_at = now() where id = 5",
+    ])
+  })
+}
