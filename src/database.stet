@@ -184,5 +184,27 @@ pub Migrations is db.Schema {
       "step_set",
       "(new.id, new.aircraft) = (old.id, old.aircraft)",
     ),
+    db_rules.on_update("canceled_job_is_final", "job", "old.status <> 'canceled'"),
+    db_rules.on_delete("canceled_job_is_kept", "job", "old.status <> 'canceled'"),
+    db_rules.on_update(
+      "job_keeps_its_panels",
+      "job",
+      "(new.id, new.panels) = (old.id, old.panels)",
+    ),
+    // A route finds which aircraft to lock before it has the lock, so that can never change.
+    db_rules.on_update(
+      "job_keeps_its_aircraft",
+      "job",
+      """
+        new.visit_id = old.visit_id
+        or (select aircraft from visit where visit.id = new.visit_id)
+          = (select aircraft from visit where visit.id = old.visit_id)
+        """,
+    ),
+    db_rules.on_update(
+      "visit_keeps_its_aircraft",
+      "visit",
+      "(new.id, new.aircraft) = (old.id, old.aircraft)",
+    ),
   ]
 }

@@ -128,3 +128,24 @@ test "only a planned job joins a set, and only for one of its own panels" {
     ])
   })
 }
+
+test "a canceled job stays canceled, and a job keeps its panels and its aircraft" {
+  with_hangar(hangar => {
+    set_up(hangar)
+    expect (hangar.add_job([]), scene.add_visit(hangar.pat, "N123")) == (5, 2)
+
+    expect_refused("canceled_job_is_final", ["update job set status = 'deferred' where id = 4"])
+    expect_refused("canceled_job_is_kept", ["delete from job where id = 4"])
+
+    // B could then be closed, though job 2 is unfinished.
+    expect_refused("job_keeps_its_panels", [
+      "delete from need where job_id = 2",
+      "update job set panels = array[]::text[] where id = 2",
+    ])
+
+    expect_refused("job_keeps_its_aircraft", ["update job set visit_id = 2 where id = 5"])
+    expect_refused("visit_keeps_its_aircraft", [
+      "update visit set aircraft = 'G-ABCD' where id = 2",
+    ])
+  })
+}
