@@ -22,6 +22,14 @@ pub table after(status: Status, action: Action) -> Status? {
 // A signed job is never undone.
 claim every action: Action { after(:finished, action) is none }
 
+// A canceled job stays canceled.
+claim every action: Action { after(:canceled, action) is none }
+
+// Work is only dropped by canceling it, and any job that's still to be done can be.
+claim every status: Status, action: Action {
+  (after(status, action) == :canceled) == (status is :planned | :deferred and action == :cancel)
+}
+
 // Only a job that has its steps can be finished, and only by a signature.
 claim every status: Status, action: Action {
   (after(status, action) == :finished) == (status == :planned and action == :finish)

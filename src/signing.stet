@@ -69,16 +69,23 @@ fn explain(refusal: Refusal) -> error.Error {
 
 fn finish_job(signer: Signer, edit tx: Tx, id: Int) -> Job {
   job = jobs.lock(edit tx, id)
+  sets = step_sets.of_job(edit tx, id)
+  finished = sign_job(job, sets, Signature { by: signer.id, at: Clock.now() })
+  tx.save(access.jobs_to_sign(signer), job, finished)
+  finished
+}
+
+// Returns the job as signed, or fails with 409. `sets` are those that it relies on.
+fn sign_job(job: Job, sets: [StepSet], signature: Signature) -> Job {
+  claim succeeds == (job.status == :planned and steps.are_all_open(job.panels, sets))
+  claim if succeeds {
+    result == Job { ..job, status: :finished, finished_by: signature.by, finished_at: signature.at }
+  }
+
   status = job.status_after(:finish)
-  sets = tx.all<StepSet>("""
-    select * from {access.step_sets()}
-    where id in (select need.step_set_id from {access.needs()} where need.job_id = {id})
-    """)
-  if not sets.all(set => set.is_open()) {
+  if not steps.are_all_open(job.panels, sets) {
     fail error.conflict("All of the job's panels have to be open.", code: "panel_not_open")
   }
 
-  finished = Job { ..job, status, finished_by: signer.id, finished_at: Clock.now() }
-  tx.save(access.jobs_to_sign(signer), job, finished)
-  finished
+  Job { ..job, status, finished_by: signature.by, finished_at: signature.at }
 }

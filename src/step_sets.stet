@@ -48,6 +48,14 @@ pub fn find(edit tx: Tx, id: Int) -> StepSet {
     else fail error.not_found("There's no such set of steps.")
 }
 
+// The sets that a job relies on.
+pub fn of_job(edit tx: Tx, job_id: Int) -> List<StepSet> {
+  tx.all<StepSet>("""
+    select * from {access.step_sets()}
+    where id in (select need.step_set_id from {access.needs()} where need.job_id = {job_id})
+    """)
+}
+
 // The set that has opened this panel and hasn't been inspected yet, in any of the aircraft's
 // visits.
 pub fn under_way(edit tx: Tx, aircraft: Str, panel: Str) -> StepSet? {

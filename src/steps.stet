@@ -78,6 +78,17 @@ pub fn needless(sets: [StepSet], needed: [Int]) -> List<StepSet> {
 
 // ## Signing
 
+// Whether a job behind `panels` can be signed as finished. `sets` are those that it relies on.
+pub fn are_all_open(panels: [Text], sets: [StepSet]) -> Bool {
+  claim result == every panel in panels {
+    any set in sets {
+      set.panel == panel and set.opened_by is not none and set.closed_by is none
+    }
+  }
+
+  panels.all(panel => sets.any(set => set.panel == panel and set.is_open()))
+}
+
 // What a signature depends on, beyond the set itself.
 pub data Facts {
   // The visit that has opened this panel of the aircraft, and hasn't had it inspected yet.

@@ -26,6 +26,14 @@ test "only an unopened set with no jobs is needless" {
   expect needless([opened(), closed()], []).is_empty()
 }
 
+test "a job's panels are all open only if each has an open set" {
+  expect are_all_open([], [])
+  expect are_all_open(["191AL"], [opened()])
+  expect not are_all_open(["191AL"], [each(planned(), closed())])
+  expect not are_all_open(["191AL"], [])
+  expect not are_all_open(["191AL", "191AR"], [opened(), opened()])
+}
+
 test "steps are signed once each, in order" {
   expect sign(planned(), :closing, by(mo), clear()) fails :out_of_order(:opening)
   expect sign(opened(), :inspection, by(ida), clear()) fails :out_of_order(:closing)
