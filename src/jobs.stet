@@ -12,7 +12,7 @@ import ./access { Jobs, Planner }
 import ./job_status { Action, Status }
 import ./names { Code }
 import ./planning
-import ./templates
+import ./templates { Template }
 import ./visits { Visit }
 
 pub fn add_routes(edit router: http.Router<Text>) {
@@ -47,6 +47,15 @@ pub fn find(edit tx: Tx, id: Int) -> Job {
 // Locks the job's aircraft, and returns the job as it is after that wait. It may have moved
 // meanwhile, but never to another aircraft.
 pub fn lock(edit tx: Tx, id: Int) -> Job {
+  claim if succeeds { visits.lock returned _ }
+  claim before visits.lock(_, visit_id) {
+    any find(_, asked) returned job { asked == id and job.visit_id == visit_id }
+  }
+
+  claim if succeeds {
+    after visits.lock returned _ { find(_, id) returned result }
+  }
+
   _ = visits.lock(edit tx, find(edit tx, id).visit_id)
   find(edit tx, id)
 }
@@ -61,14 +70,17 @@ data NewJob is Json { template: Code }
 
 fn add_job(planner: Planner, edit tx: Tx, visit_id: Int, new: NewJob) -> Created<Job> {
   visit = visits.lock(edit tx, visit_id)
-  template = templates.find(edit tx, new.template)
-  job = row.required(tx.execute_one<Job>("""
+  job = insert(edit tx, planner, visit, templates.find(edit tx, new.template))
+  planning.join_steps(edit tx, planner, visit, job.id.value, job.panels)
+  Created(job)
+}
+
+fn insert(edit tx: Tx, planner: Planner, visit: Visit, template: Template) -> Job {
+  row.required(tx.execute_one<Job>("""
     insert into {access.jobs_for(planner)} (visit_id, template, title, panels, status)
     values ({visit.id}, {template.code}, {template.title}, {template.panels}::text[], 'planned')
     returning *
     """))
-  planning.join_steps(edit tx, planner, visit, job.id.value, job.panels)
-  Created(job)
 }
 
 fn show_job(_: SignedIn<Text>, edit tx: Tx, id: Int) -> Job { find(edit tx, id) }
@@ -120,9 +132,13 @@ fn replan(edit tx: Tx, planner: Planner, id: Int, action: Action, moves_to: Int?
   changed = Job { ..job, status, visit_id: visit.id.value }
 
   planning.leave_steps(edit tx, planner, id)
-  tx.save(access.jobs_for(planner), job, changed)
+  save(edit tx, planner, job, changed)
   if status == :planned { planning.join_steps(edit tx, planner, visit, id, job.panels) }
   changed
+}
+
+fn save(edit tx: Tx, planner: Planner, was: Job, now: Job) {
+  tx.save(access.jobs_for(planner), was, now)
 }
 
 // A job that moved to another aircraft would never be done on its own.

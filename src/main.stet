@@ -13,6 +13,7 @@ import ./database
 import ./panels
 import ./signing
 import ./step_sets
+import ./planning
 import ./jobs
 import ./visits
 import ./templates
@@ -23,6 +24,33 @@ claim before access.jobs_to_sign(_) inside db.change { access.lock_aircraft retu
 claim before access.needs_for(_) inside db.change { access.lock_aircraft returned _ }
 claim before access.step_sets_for(_) inside db.change { access.lock_aircraft returned _ }
 claim before access.step_sets_to_sign(_) inside db.change { access.lock_aircraft returned _ }
+
+// Only these functions write jobs and steps, so a new route has to keep the claims about them.
+claim never uses access.jobs_for except [jobs.insert, jobs.save]
+claim never uses access.jobs_to_sign except [signing.save_job]
+claim never uses access.step_sets_to_sign except [signing.save_set]
+claim never uses access.step_sets_for except [planning.join_steps, planning.leave_steps]
+claim never uses access.needs_for except [planning.join_steps, planning.leave_steps]
+
+// What's changed is what was locked. Each `lock` claims that it takes the lock of the row's own
+// aircraft, and a job's or a set's that it reads the row again after the wait.
+claim before jobs.insert(_, _, visit, _) inside db.change { visits.lock returned visit }
+claim before jobs.save(_, _, was, _) inside db.change { jobs.lock returned was }
+claim before signing.save_job(_, _, was, _) inside db.change { jobs.lock returned was }
+claim before signing.save_set(_, _, was, _) inside db.change { step_sets.lock returned was }
+claim before planning.leave_steps(_, _, id) inside db.change { jobs.lock(_, id) returned _ }
+
+// A job gets steps for all of its panels, in a visit of the aircraft that was locked.
+claim before planning.join_steps(_, _, visit, id, panels) inside db.change {
+  any jobs.insert(_, _, home, _) returned job {
+    job.id.value == id and job.panels == panels and home == visit
+  }
+    or any jobs.lock(_, locked) returned job {
+      locked == id and job.panels == panels and any visits.find(_, home_id) returned home {
+        home_id == job.visit_id and home.aircraft == visit.aircraft
+      }
+    }
+}
 
 fn add_routes(edit router: http.Router<Text>) {
   accounts.add_routes(edit router)

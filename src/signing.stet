@@ -8,7 +8,6 @@ import ./access { Inspector, Signer }
 import ./jobs { Job }
 import ./step_sets { SetView }
 import ./steps { Facts, Refusal, Signature, Step, StepSet }
-import ./visits
 
 pub fn add_routes(edit router: http.Router<Text>) {
   router.change("POST /step-sets/:id/opening", sign_opening)
@@ -30,19 +29,22 @@ fn sign_inspection(inspector: Inspector, edit tx: Tx, id: Int) -> SetView {
 }
 
 fn sign_step(edit tx: Tx, signer: Signer, id: Int, step: Step) -> SetView {
-  visit = visits.lock(edit tx, step_sets.find(edit tx, id).visit_id)
-  set = step_sets.find(edit tx, id)  // It may have been signed or removed during the wait.
-  facts = facts_about(edit tx, visit.aircraft, set)
+  set = step_sets.lock(edit tx, id)
+  facts = facts_about(edit tx, set)
   signature = Signature { by: signer.id, at: Clock.now() }
   signed = steps.sign(set, step, signature, facts) catch refusal { fail explain(refusal) }
-  tx.save(access.step_sets_to_sign(signer), set, signed)
+  save_set(edit tx, signer, set, signed)
   step_sets.view(signed)
 }
 
-fn facts_about(edit tx: Tx, aircraft: Str, set: StepSet) -> Facts {
+fn save_set(edit tx: Tx, signer: Signer, was: StepSet, now: StepSet) {
+  tx.save(access.step_sets_to_sign(signer), was, now)
+}
+
+fn facts_about(edit tx: Tx, set: StepSet) -> Facts {
   behind = jobs.relying_on(set.id)
   Facts {
-    panel_held_by: step_sets.under_way(edit tx, aircraft, set.panel)?.visit_id,
+    panel_held_by: step_sets.under_way(edit tx, set.aircraft, set.panel)?.visit_id,
     unfinished_jobs: row.required(
       tx.one<Int>("select count(*) from {behind} where status = 'planned'")
     ),
@@ -71,8 +73,12 @@ fn finish_job(signer: Signer, edit tx: Tx, id: Int) -> Job {
   job = jobs.lock(edit tx, id)
   sets = step_sets.of_job(edit tx, id)
   finished = sign_job(job, sets, Signature { by: signer.id, at: Clock.now() })
-  tx.save(access.jobs_to_sign(signer), job, finished)
+  save_job(edit tx, signer, job, finished)
   finished
+}
+
+fn save_job(edit tx: Tx, signer: Signer, was: Job, now: Job) {
+  tx.save(access.jobs_to_sign(signer), was, now)
 }
 
 // Returns the job as signed, or fails with 409. `sets` are those that it relies on.

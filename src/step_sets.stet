@@ -48,6 +48,22 @@ pub fn find(edit tx: Tx, id: Int) -> StepSet {
     else fail error.not_found("There's no such set of steps.")
 }
 
+// Locks the set's aircraft, and returns the set as it is after that wait. It may have been signed
+// or removed meanwhile.
+pub fn lock(edit tx: Tx, id: Int) -> StepSet {
+  claim if succeeds { access.lock_aircraft returned _ }
+  claim before access.lock_aircraft(_, aircraft) {
+    any find(_, asked) returned set { asked == id and set.aircraft == aircraft }
+  }
+
+  claim if succeeds {
+    after access.lock_aircraft returned _ { find(_, id) returned result }
+  }
+
+  access.lock_aircraft(edit tx, find(edit tx, id).aircraft)
+  find(edit tx, id)
+}
+
 // The sets that a job relies on.
 pub fn of_job(edit tx: Tx, job_id: Int) -> List<StepSet> {
   tx.all<StepSet>("""

@@ -13,6 +13,7 @@ pub data Signature { by: Int, at: Moment }
 pub data StepSet {
   id: Int,
   visit_id: Int,
+  aircraft: Text,
   panel: Text,
   opened_by: Int? = none,
   opened_at: Moment? = none,

@@ -8,7 +8,10 @@ fn clear() -> Facts {
   Facts { panel_held_by: none, unfinished_jobs: 0, job_signers: [] }
 }
 
-fn planned() -> StepSet { StepSet { id: 1, visit_id: 1, panel: "191AL" } }
+fn planned() -> StepSet {
+  StepSet { id: 1, visit_id: 1, aircraft: "G-ABCD", panel: "191AL" }
+}
+
 fn opened() -> StepSet { sign(planned(), :opening, by(mo), clear()) }
 fn closed() -> StepSet { sign(opened(), :closing, by(meg), clear()) }
 

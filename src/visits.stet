@@ -28,6 +28,9 @@ pub fn find(edit tx: Tx, id: Int) -> Visit {
 
 // Like `find`, but also locks the visit's aircraft.
 pub fn lock(edit tx: Tx, id: Int) -> Visit {
+  claim if succeeds { find(_, id) returned result }
+  claim if succeeds { access.lock_aircraft(_, result.aircraft) returned _ }
+
   visit = find(edit tx, id)
   access.lock_aircraft(edit tx, visit.aircraft)
   visit
