@@ -14,6 +14,7 @@ import ./panels
 import ./signing
 import ./step_sets
 import ./planning
+import ./steps
 import ./jobs
 import ./visits
 import ./templates
@@ -50,6 +51,54 @@ claim before planning.join_steps(_, _, visit, id, panels) inside db.change {
         home_id == job.visit_id and home.aircraft == visit.aircraft
       }
     }
+}
+
+// What a signature depends on is read after the lock.
+claim before signing.jobs_behind(_, id) inside db.change { step_sets.lock(_, id) returned _ }
+claim before step_sets.of_job(_, id) inside db.change { jobs.lock(_, id) returned _ }
+
+// A set is only saved with one more step signed, in the name of the caller.
+claim before signing.save_set(_, signer, was, now) inside db.change {
+  any steps.sign(set, _, signature, _) returned signed {
+    set == was and signed == now and signature.by == signer.id
+  }
+}
+
+// No panel is closed over an unfinished job, and nobody inspects their own work.
+claim before signing.save_set(_, signer, was, now) inside db.change {
+  any step_sets.lock(_, id) returned set {
+    set == was and any signing.jobs_behind(_, set_id) returned behind {
+      set_id == id
+        and (now.closed_by == was.closed_by or every group in behind { group.status != :planned })
+        and (now.inspected_by == was.inspected_by
+          or (now.inspected_by == signer.id
+            and now.opened_by != signer.id
+            and now.closed_by != signer.id
+            and every group in behind { group.finished_by != signer.id }))
+    }
+  }
+}
+
+// No panel is opened while an earlier opening of it is under way.
+claim before signing.save_set(_, _, was, now) inside db.change {
+  now.opened_by == was.opened_by or step_sets.under_way(_, was.aircraft, was.panel) returned none
+}
+
+// A job is only signed while it's planned and all of its panels are open, in the name of the
+// caller.
+claim before signing.save_job(_, signer, was, now) inside db.change {
+  was.status == :planned and now.finished_by == signer.id and any jobs.lock(_, id) returned job {
+    job == was and any step_sets.of_job(_, job_id) returned sets {
+      job_id == id and steps.are_all_open(was.panels, sets)
+    }
+  }
+}
+
+// A planner never changes a finished or a canceled job, and never signs one.
+claim before jobs.save(_, _, was, now) inside db.change {
+  was.status is :planned | :deferred
+    and now.status != :finished
+    and now == jobs.Job { ..was, status: now.status, visit_id: now.visit_id }
 }
 
 fn add_routes(edit router: http.Router<Text>) {

@@ -2,12 +2,11 @@
 import error
 import server/db { Tx }
 import server/http
-import server/row
 import server/verbs { Verbs }
 import ./access { Inspector, Signer }
 import ./jobs { Job }
 import ./step_sets { SetView }
-import ./steps { Facts, Refusal, Signature, Step, StepSet }
+import ./steps { JobGroup, Refusal, Signature, Step, StepSet }
 
 pub fn add_routes(edit router: http.Router<Text>) {
   router.change("POST /step-sets/:id/opening", sign_opening)
@@ -30,7 +29,8 @@ fn sign_inspection(inspector: Inspector, edit tx: Tx, id: Int) -> SetView {
 
 fn sign_step(edit tx: Tx, signer: Signer, id: Int, step: Step) -> SetView {
   set = step_sets.lock(edit tx, id)
-  facts = facts_about(edit tx, set)
+  under_way = step_sets.under_way(edit tx, set.aircraft, set.panel)
+  facts = steps.facts_from(under_way, jobs_behind(edit tx, id))
   signature = Signature { by: signer.id, at: Clock.now() }
   signed = steps.sign(set, step, signature, facts) catch refusal { fail explain(refusal) }
   save_set(edit tx, signer, set, signed)
@@ -41,17 +41,10 @@ fn save_set(edit tx: Tx, signer: Signer, was: StepSet, now: StepSet) {
   tx.save(access.step_sets_to_sign(signer), was, now)
 }
 
-fn facts_about(edit tx: Tx, set: StepSet) -> Facts {
-  behind = jobs.relying_on(set.id)
-  Facts {
-    panel_held_by: step_sets.under_way(edit tx, set.aircraft, set.panel)?.visit_id,
-    unfinished_jobs: row.required(
-      tx.one<Int>("select count(*) from {behind} where status = 'planned'")
-    ),
-    job_signers: tx.all<Int>(
-      "select distinct finished_by from {behind} where finished_by is not null"
-    ),
-  }
+fn jobs_behind(edit tx: Tx, set_id: Int) -> List<JobGroup> {
+  tx.all<JobGroup>("""
+    select status, finished_by, count(*) from {jobs.relying_on(set_id)} group by status, finished_by
+    """)
 }
 
 fn explain(refusal: Refusal) -> error.Error {

@@ -12,6 +12,8 @@ test "a shared panel is opened once, and closed when its last job is finished" {
     expect refusal(hangar.sign(mo, "A", "closing")) == "out_of_order"
     expect hangar.sign(mo, "A", "opening").int_at("steps.0.signed_by") == 2
     expect refusal(hangar.sign(ida, "A", "opening")) == "already_signed"
+    expect hangar.sign(mo, "A", "closing").text_at("error")
+      == "Unfinished jobs still need this panel: 2."
 
     expect finish(mo, first).int_at("finished_by") == 2
     expect refusal(finish(mo, second)) == "panel_not_open"

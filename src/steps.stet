@@ -2,6 +2,7 @@
 // from the database, and save what these decide.
 import json { Json }
 import sql { Row }
+import ./job_status { Status }
 
 pub type Step = opening | closing | inspection
 pub Step is Json
@@ -97,6 +98,28 @@ pub data Facts {
   unfinished_jobs: Int,
   // Everyone who has signed one of the set's jobs.
   job_signers: List<Int>,
+}
+
+pub type Count = Int where it >= 1
+
+// Those of a set's jobs that have the same status and the same signer.
+pub data JobGroup { status: Status, finished_by: Int?, count: Count }
+pub JobGroup is Row
+
+// `under_way` is the set that has the aircraft's panel off, or has yet to be inspected.
+pub fn facts_from(under_way: StepSet?, behind: [JobGroup]) -> Facts {
+  claim (result.panel_held_by is none) == (under_way is none)
+  claim result.unfinished_jobs >= 0
+  claim (result.unfinished_jobs == 0) == every group in behind { group.status != :planned }
+  claim every person: Int {
+    result.job_signers.has(person) == any group in behind { group.finished_by == person }
+  }
+
+  Facts {
+    panel_held_by: under_way?.visit_id,
+    unfinished_jobs: behind.sum(group => if group.status == :planned { group.count } else { 0 }),
+    job_signers: behind.filter_map(group => group.finished_by),
+  }
 }
 
 pub type Refusal =

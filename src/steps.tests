@@ -37,6 +37,18 @@ test "a job's panels are all open only if each has an open set" {
   expect not are_all_open(["191AL", "191AR"], [opened(), opened()])
 }
 
+test "the facts count the planned jobs, and list everyone who signed one" {
+  behind = [
+    JobGroup { status: :finished, finished_by: mo, count: 4 },
+    JobGroup { status: :planned, finished_by: none, count: 2 },
+    JobGroup { status: :finished, finished_by: ida, count: 1 },
+  ]
+
+  expect facts_from(none, []) == clear()
+  expect facts_from(opened(), behind)
+    == Facts { panel_held_by: 1, unfinished_jobs: 2, job_signers: [mo, ida] }
+}
+
 test "steps are signed once each, in order" {
   expect sign(planned(), :closing, by(mo), clear()) fails :out_of_order(:opening)
   expect sign(opened(), :inspection, by(ida), clear()) fails :out_of_order(:closing)
