@@ -45,6 +45,11 @@ pub fn sign_in(request: http.SignInRequest, admin_token: keys.Key) -> auth.SignI
 // Returns the caller's account, or fails with 403. The admin can change a role at any time, so it's
 // read in the request's own transaction.
 fn account_with_role(edit tx: Tx, caller: SignedIn<Text>, allowed: [Role]) -> Int {
+  claim if succeeds { caller.id.to_int() == result }
+  claim if succeeds {
+    any Tx.one<Role> returned found { found is some(role) and allowed.has(role) }
+  }
+
   if caller.id.to_int() is some(id)
       and tx.one<Role>("select role from {accounts()} where id = {id}") is some(role)
       and allowed.has(role) {

@@ -30,7 +30,7 @@ claim before access.step_sets_to_sign(_) inside db.change { access.lock_aircraft
 claim never uses access.jobs_for except [jobs.insert, jobs.save]
 claim never uses access.jobs_to_sign except [signing.save_job]
 claim never uses access.step_sets_to_sign except [signing.save_set]
-claim never uses access.step_sets_for except [planning.join_steps, planning.leave_steps]
+claim never uses access.step_sets_for except [planning.add_set, planning.remove_sets]
 claim never uses access.needs_for except [planning.join_steps, planning.leave_steps]
 
 // What's changed is what was locked. Each `lock` claims that it takes the lock of the row's own
@@ -99,6 +99,29 @@ claim before jobs.save(_, _, was, now) inside db.change {
   was.status is :planned | :deferred
     and now.status != :finished
     and now == jobs.Job { ..was, status: now.status, visit_id: now.visit_id }
+}
+
+// An opened panel's steps are never removed, so it keeps its closing.
+claim before planning.remove_sets(_, _, sets) inside db.change {
+  every set in sets { set.opened_by is none }
+}
+
+// Only planners plan, only mechanics and inspectors sign work, and only inspectors inspect.
+claim before access.jobs_for(by) inside db.change { has_role(by.id, [:planner]) }
+claim before access.needs_for(by) inside db.change { has_role(by.id, [:planner]) }
+claim before access.step_sets_for(by) inside db.change { has_role(by.id, [:planner]) }
+claim before access.jobs_to_sign(by) inside db.change { has_role(by.id, [:mechanic, :inspector]) }
+
+claim before signing.save_set(_, by, was, now) inside db.change {
+  has_role(by.id, [:inspector])
+    or (has_role(by.id, [:mechanic, :inspector]) and now.inspected_by == was.inspected_by)
+}
+
+// The account was found to have one of these roles.
+spec fn has_role(account: Int, roles: [access.Role]) -> Bool {
+  any access.account_with_role(_, _, allowed) returned id {
+    id == account and every role in allowed { roles.has(role) }
+  }
 }
 
 fn add_routes(edit router: http.Router<Text>) {

@@ -31,7 +31,7 @@ fn add_set(edit tx: Tx, planner: Planner, visit: Visit, panel: Str) -> StepSet {
 
 // Takes a job off its steps, and removes those that this leaves needless.
 pub fn leave_steps(edit tx: Tx, planner: Planner, job_id: Int) {
-  (needs, all_sets) = (access.needs_for(planner), access.step_sets_for(planner))
+  (needs, all_sets) = (access.needs_for(planner), access.step_sets())
   left = tx.execute_all<Int>("delete from {needs} where job_id = {job_id} returning step_set_id")
   sets = tx.all<StepSet>("select * from {all_sets} where id = any({left})")
   needed = tx.all<Int>("""
@@ -39,6 +39,10 @@ pub fn leave_steps(edit tx: Tx, planner: Planner, job_id: Int) {
     where id = any({left}) and exists (select from {needs} where need.step_set_id = step_set.id)
     """)
 
-  needless = steps.needless(sets, needed).map(set => set.id)
-  tx.execute("delete from {all_sets} where id = any({needless})")
+  remove_sets(edit tx, planner, steps.needless(sets, needed))
+}
+
+fn remove_sets(edit tx: Tx, planner: Planner, sets: [StepSet]) {
+  ids = sets.map(set => set.id)
+  tx.execute("delete from {access.step_sets_for(planner)} where id = any({ids})")
 }
