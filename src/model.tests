@@ -1,23 +1,39 @@
 // Runs random days of work on the server and on a plain model, and compares them after each
 // request. The model is written from SPEC.md and NOTES.md, and uses none of the server's code. It
-// stores only what has been signed, and works out the unsigned steps afresh each time.
+// stores only what has been signed, and works out the unsigned steps afresh each time. There are
+// two aircraft with the same panels, and people change roles during the day.
 import json
 import keys { KeyChecks }
 import random
-import server/scenarios { Reply }
+import server/scenarios { Reply, TestClient }
 import ./scene { Hangar, server_keys }
 
 with scenarios, Keys, KeyChecks = server_keys()
 
 const panels: List<Text> = ["A", "B"]
 const step_names: List<Text> = ["opening", "closing", "inspection"]
+const statuses: List<Text> = ["planned", "finished", "deferred", "canceled"]
+const visits: List<Int> = [1, 2, 3]
 
-data Job { id: Int, visit: Int, panels: List<Text>, status: Text }
+fn aircraft_of(visit: Int) -> Str {
+  if visit == 3 { "N123" } else { "G-ABCD" }
+}
+
+data Job { id: Int, visit: Int, panels: List<Text>, status: Text, signer: Int? = none }
 
 // One time that a panel came off. `signers` has a person for each step that's been signed.
 data Opening { visit: Int, panel: Text, signers: List<Int> = [], job_signers: List<Int> = [] }
 
-data Model { jobs: List<Job> = [], openings: List<Opening> = [] }
+data Model { roles: Map<Int, Text>, jobs: List<Job> = [], openings: List<Opening> = [] }
+
+fn Model.may(self, person: Int, action: Str) -> Bool {
+  role = @roles[person][..]
+  match action {
+    "opening" | "finish" | "closing" => role is "mechanic" | "inspector"
+    "inspection" => role == "inspector"
+    else => role == "planner"
+  }
+}
 
 fn Model.waiting(self, visit: Int, panel: Str) -> List<Job> {
   @jobs.filter(job => job.visit == visit and job.status == "planned" and job.panels.has(panel))
@@ -25,6 +41,12 @@ fn Model.waiting(self, visit: Int, panel: Str) -> List<Job> {
 
 fn Model.find_open(self, visit: Int, panel: Str) -> Int? {
   @openings.find_where(one => one.visit == visit and one.panel == panel and one.signers.size == 1)
+}
+
+fn Model.under_way(self, aircraft: Str, panel: Str) -> Opening? {
+  @openings.first_where(one => {
+    aircraft_of(one.visit) == aircraft and one.panel == panel and one.signers.size < 3
+  })
 }
 
 // Where the visit's openings of a panel are in `openings`, and then a none if another is due.
@@ -46,10 +68,18 @@ fn Model.replan(edit self, at: Int, action: Str) -> Str {
     ("defer", "planned") => job.status = "deferred"
     ("resume", "deferred") => job.status = "planned"
     ("cancel", "planned" | "deferred") => job.status = "canceled"
-    ("move", "planned" | "deferred") => job = Job { ..job, status: "planned", visit: 3 - job.visit }
     else => return "wrong_status"
   }
 
+  "ok"
+}
+
+fn Model.move(edit self, at: Int, visit: Int) -> Str {
+  edit job = @jobs[at]
+  if job.status[..] is "finished" | "canceled" { return "wrong_status" }
+  if visit == job.visit { return "same_visit" }
+  if aircraft_of(visit) != aircraft_of(job.visit) { return "other_aircraft" }
+  job = Job { ..job, status: "planned", visit }
   "ok"
 }
 
@@ -59,7 +89,7 @@ fn Model.finish(edit self, at: Int, person: Int) -> Str {
   open = job.panels.filter_map(panel => @find_open(job.visit, panel))
   if open.size < job.panels.size { return "panel_not_open" }
   for opening in open { @openings[opening].job_signers.push(person) }
-  @jobs[at].status = "finished"
+  @jobs[at] = Job { ..job, status: "finished", signer: person }
   "ok"
 }
 
@@ -67,10 +97,7 @@ fn Model.sign(edit self, visit: Int, panel: Str, set: Int?, step: Int, person: I
   var opening = if set is some(at) { copy @openings[at] } else { Opening { visit, panel } }
   if step < opening.signers.size { return "already_signed" }
   if step > opening.signers.size { return "out_of_order" }
-  if step == 0 and @openings.any(other => other.panel == panel and other.signers.size < 3) {
-    return "panel_held"
-  }
-
+  if step == 0 and @under_way(aircraft_of(visit), panel) is not none { return "panel_held" }
   if step == 1 and not @waiting(visit, panel).is_empty() { return "jobs_unfinished" }
   if step == 2 and (opening.signers + opening.job_signers).has(person) { return "own_work" }
 
@@ -79,102 +106,238 @@ fn Model.sign(edit self, visit: Int, panel: Str, set: Int?, step: Int, person: I
   "ok"
 }
 
-fn items(reply: Reply, path: Str) -> List<Text> {
-  List.filled_by(reply.int_at("{path}.size"), at => "{path}.{at}")
+// ## Comparing
+
+// A set, as its panel and those who have signed its steps.
+type Signed = (Text, List<Int>)
+
+fn Model.signed_sets(self, visit: Int) -> List<Signed> {
+  panels.flat_map(panel => @sets(visit, panel).map(set => {
+    (copy panel, if set is some(at) { copy @openings[at].signers } else { List<Int>() })
+  }))
 }
 
-fn expect_agreement(hangar: Hangar, model: Model) {
-  for visit in [1, 2] {
-    var expected = List<(Text, List<Int>)>()
-    for panel in panels {
-      for set in model.sets(visit, panel) {
-        expected.push((panel, if set is some(at) { model.openings[at].signers } else { [] }))
-      }
-    }
-
-    page = json.parse(hangar.mo.get("/visits/{visit}/step-sets").body)
-    var shown = List<(Text, List<Int>)>()
-    for set in page.at("items").items() {
-      var signers = List<Int>()
-      for step in set.at("steps").items() {
-        if step.at("signed_by").opt_int() is some(person) { signers.push(person) }
-      }
-
-      shown.push((set.at("panel").text(), signers))
-    }
-
-    expect shown == expected
+fn read_set(set: json.Node) -> Signed {
+  var signers = List<Int>()
+  for step in set.at("steps").items() {
+    if step.at("signed_by").opt_int() is some(person) { signers.push(person) }
   }
 
-  for panel in panels {
-    open_in = [1, 2].filter(visit => model.find_open(visit, panel) is not none)
-    reply = hangar.mo.get("/aircraft/G-ABCD/panels/{panel}")
-    expect reply.text_at("is_open") == "{not open_in.is_empty()}"
-    expect items(reply, "kept_open_by.items").map(job => reply.int_at("{job}.id"))
-      == open_in.flat_map(visit => model.waiting(visit, panel).map(job => job.id))
+  expect set.at("next_step").opt_text() == step_names.get(signers.size)
+  (set.at("panel").text(), signers)
+}
+
+fn read_sets(reply: Reply) -> List<Signed> {
+  json.parse(reply.body).at("items").items().map(read_set)
+}
+
+fn read_jobs(page: Str) -> List<Job> {
+  json.parse(page).at("items").items().map(job => Job {
+    id: job.at("id").int(),
+    visit: job.at("visit_id").int(),
+    panels: job.at("panels").decode<List<Text>>(),
+    status: job.at("status").text(),
+    signer: job.at("finished_by").opt_int(),
+  })
+}
+
+fn expect_same_visit(reader: TestClient, model: Model, visit: Int) {
+  (sets, jobs) = (model.signed_sets(visit), model.jobs.filter(job => job.visit == visit))
+  expect read_sets(reader.get("/visits/{visit}/step-sets")) == sets
+  expect read_jobs(reader.get("/visits/{visit}/jobs").body) == jobs
+
+  progress = reader.get("/visits/{visit}")
+  expect progress.int_at("work_left.jobs") == jobs.count(job => job.status == "planned")
+  for step, name in step_names {
+    expect progress.int_at("work_left.{name}s") == sets.count(((_, by)) => by.size <= step)
   }
 }
+
+fn expect_same_panel(reader: TestClient, model: Model, aircraft: Str, panel: Str) {
+  reply = reader.get("/aircraft/{aircraft}/panels/{panel}")
+  shown = (reply.text_at("is_open") == "true", read_jobs(reply.json_at("kept_open_by")))
+  opening = model.under_way(aircraft, panel) else {
+    expect shown == (false, []) and reply.json_at("step_set") == "null"
+    return
+  }
+
+  is_open = opening.signers.size == 1
+  expect shown == (is_open, if is_open { model.waiting(opening.visit, panel) } else { [] })
+  expect read_set(json.parse(reply.body).at("step_set")) == (opening.panel, opening.signers)
+}
+
+// There are too many filters to try them all each time.
+fn expect_same_search(reader: TestClient, model: Model, edit rng: random.Rng) {
+  (visit, panel) = (pick(edit rng, visits), pick(edit rng, panels))
+  (status, step) = (pick(edit rng, statuses), rng.below(3))
+  expect read_jobs(reader.get("/visits/{visit}/jobs?panel={panel}&status={status}").body)
+    == model.jobs.filter(
+      job => job.visit == visit and job.panels.has(panel) and job.status == status
+    )
+  expect read_sets(
+    reader.get("/visits/{visit}/step-sets?panel={panel}&next_step={step_names[step]}")
+  ) == model.signed_sets(visit).filter(((name, by)) => name == panel and by.size == step)
+}
+
+// ## A day of work
+
+fn pick<T: Copy>(edit rng: random.Rng, choices: [T]) -> T { choices[rng.below(choices.size)] }
 
 // Recent jobs and sets are the likeliest to have something left to do.
 fn recent(edit rng: random.Rng, size: Int, among: Int) -> Int {
   size - 1 - rng.below(min(size, among))
 }
 
+// `people` has each account's client, by its id.
+data Day { hangar: Hangar, people: Map<Int, TestClient>, model: Model, rng: random.Rng }
+
+// Account 1 stays a planner, so that the work goes on.
+fn Day.change_a_role(edit self) {
+  person = 2 + @rng.below(@people.size - 1)
+  role: Text = pick(edit @rng, ["planner", "mechanic", "inspector", "inspector"])
+  reply = scene.admin().patch("/accounts/{person}", json.object().put("role", role).finish())
+  expect reply.status() == 200
+  @model.roles[person] = role
+}
+
+// `job` is a place in the model's jobs, and `set` one in the visit's sets for the panel.
+data Task { action: Text, visit: Int, panel: Text, job: Int = 0, set: Int = 0 }
+
+// Something that moves a panel's work on. By chance alone, few panels would ever be closed.
+fn Day.due_task(edit self, visit: Int, panel: Text) -> Task {
+  // Now and then, someone starts on a panel without looking whether it's free.
+  under_way = if @rng.below(5) == 0 { none } else { @model.under_way(aircraft_of(visit), panel) }
+  opening = under_way else {
+    if @model.waiting(visit, panel).is_empty() { return Task { action: "add", visit, panel } }
+    return Task { action: "opening", visit, panel, set: @model.sets(visit, panel).size - 1 }
+  }
+
+  if opening.signers.size == 1 and @model.waiting(opening.visit, panel).first() is some(job) {
+    action: Text = pick(edit @rng, ["finish", "finish", "finish", "defer", "cancel", "move"])
+    return Task { action, visit: pick(edit @rng, visits), panel, job: job.id - 1 }
+  }
+
+  set = @model.sets(opening.visit, panel).count(set => set is not none) - 1
+  Task { action: step_names[opening.signers.size], visit: opening.visit, panel, set }
+}
+
+fn Day.any_task(edit self, visit: Int, panel: Text) -> Task {
+  sets = @model.sets(visit, panel)
+  if @model.jobs.is_empty() or @rng.below(10) == 0 { return Task { action: "add", visit, panel } }
+  if not sets.is_empty() and @rng.below(2) == 0 {
+    set = recent(edit @rng, sets.size, 2)
+    return Task { action: pick(edit @rng, step_names), visit, panel, set }
+  }
+
+  action: Text = pick(edit @rng, ["finish", "defer", "resume", "cancel", "move"])
+  deferred = if @rng.below(3) == 0 {
+    @model.jobs.find_where(job => job.status == "deferred")
+  } else {
+    none
+  }
+
+  Task { action, visit, panel, job: deferred else recent(edit @rng, @model.jobs.size, 4) }
+}
+
+// It's usually someone whose role allows the task, and often one who mustn't inspect this panel.
+fn Day.pick_person(edit self, task: Task) -> Int {
+  if task.action == "inspection"
+      and @rng.below(3) == 0
+      and @model.under_way(aircraft_of(task.visit), task.panel) is some(opening) {
+    return pick(edit @rng, opening.signers + opening.job_signers)
+  }
+
+  allowed = @people.keys().filter(person => @model.may(person, task.action))
+  pick(edit @rng, if allowed.is_empty() or @rng.below(8) == 0 { @people.keys() } else { allowed })
+}
+
+// Has someone try the task on both sides. Returns the server's reply and the model's outcome, which
+// takes it that their role allows the task.
+fn Day.attempt(edit self, task: Task, person: Int) -> (Reply, Str) {
+  Task { action, visit, panel, job, set } = task
+  client = copy @people[person]
+  planning = Hangar { ..@hangar, pat: client }
+  match action[..] {
+    "add" => {
+      needs: List<Text> = match @rng.below(8) {
+        0 => []
+        1 | 2 => panels
+        else => [panel]
+      }
+
+      expect scene.put_template(@hangar.pat, "JOB", needs).status() == 200
+      @model.jobs.push(Job { id: @model.jobs.size + 1, visit, panels: needs, status: "planned" })
+      (client.post("/visits/{visit}/jobs", `{"template":"JOB"}`), "ok")
+    }
+    "defer" | "resume" | "cancel" => (planning.replan(job + 1, action), @model.replan(job, action))
+    "move" => (planning.move(job + 1, visit), @model.move(job, visit))
+    "finish" => (scene.finish(client, job + 1), @model.finish(job, person))
+    else => {
+      id = client.get("/visits/{visit}/step-sets?panel={panel}").int_at("items.{set}.id")
+      step = step_names.find(action) else panic("it isn't a step")
+      at = @model.sets(visit, panel)[set]
+      (scene.sign(client, id, action), @model.sign(visit, panel, at, step, person))
+    }
+  }
+}
+
+// Tries one task, and returns its action if it succeeded, or else why it was refused.
+fn Day.work(edit self) -> Text {
+  (visit, panel) = (pick(edit @rng, visits), pick(edit @rng, panels))
+  task = if @rng.below(2) == 0 { @due_task(visit, panel) } else { @any_task(visit, panel) }
+  person = @pick_person(task)
+  before = copy @model
+  (reply, expected) = @attempt(task, person)
+  if not @model.may(person, task.action) {
+    expect reply.status() == 403
+    @model = before
+    return "forbidden"
+  }
+
+  outcome: Text = if reply.status() is 200 | 201 { "ok" } else { scene.refusal(reply) }
+  expect outcome == expected
+  if outcome == "ok" { task.action } else { outcome }
+}
+
+fn Day.expect_agreement(edit self) {
+  reader = pick(edit @rng, @people.values())
+  for visit in visits { expect_same_visit(reader, @model, visit) }
+  for aircraft in ["G-ABCD", "N123"] {
+    for panel in panels { expect_same_panel(reader, @model, aircraft, panel) }
+  }
+
+  expect_same_search(reader, @model, edit @rng)
+}
+
 test "the server agrees with a plain model" {
   set_time_limit(5m)
-  var rng = random.new(each(1, 2))
+  seed = each(1, 2, 3)
   scene.with_hangar(hangar => {
-    expect [hangar.visit, scene.add_visit(hangar.pat)] == [1, 2]
-    crew = [hangar.ida, scene.add_person("ivy", :inspector), scene.add_person("ian", :inspector)]
-    var model = Model {}, outcomes = Set<Text>()
-
-    for _ in 0..300 {
-      (visit, panel, who) = (1 + rng.below(2), panels[rng.below(2)], rng.below(3))
-      (signer, person) = (crew[who], 3 + who)
-      kind = rng.below(10)
-      if kind == 0 or model.jobs.is_empty() {
-        needs: List<Text> = if rng.below(3) == 0 { panels } else { [panel] }
-        id = Hangar { ..hangar, visit }.add_job(needs)
-        model.jobs.push(Job { id, visit, panels: needs, status: "planned" })
-        expect_agreement(hangar, model)
-        continue
-      }
-
-      // The oldest planned job gets its turn too, or it would keep its panels open for good.
-      oldest = if rng.below(2) == 0 {
-        model.jobs.find_where(job => job.status == "planned")
-      } else {
-        none
-      }
-
-      at = oldest else recent(edit rng, model.jobs.size, 4)
-      job = copy model.jobs[at]
-      sets = model.sets(visit, panel)
-      (action, reply, expected) = if kind <= 2 {
-        action = ["defer", "resume", "cancel", "move"][rng.below(4)]
-        reply = if action == "move" {
-          hangar.move(job.id, 3 - job.visit)
-        } else {
-          hangar.replan(job.id, action)
-        }
-
-        (action, reply, model.replan(at, action))
-      } else if kind <= 4 or sets.is_empty() {
-        ("finish", scene.finish(signer, job.id), model.finish(at, person))
-      } else {
-        (nth, step) = (recent(edit rng, sets.size, 2), rng.below(3))
-        id = signer.get("/visits/{visit}/step-sets?panel={panel}").int_at("items.{nth}.id")
-        reply = scene.sign(signer, id, step_names[step])
-        (step_names[step][..], reply, model.sign(visit, panel, sets[nth], step, person))
-      }
-
-      outcome: Text = if reply.status() == 200 { "ok" } else { scene.refusal(reply) }
-      expect outcome == expected
-      outcomes.add(if outcome == "ok" { action } else { outcome })
-      expect_agreement(hangar, model)
+    for visit in visits[1..] {
+      expect scene.add_visit(hangar.pat, aircraft_of(visit)) == visit
     }
 
-    // The day was long enough for each of the 8 actions to succeed, and for all 7 refusals.
-    expect outcomes.size == 15
+    (ivy, ian) = (scene.add_person("ivy", :inspector), scene.add_person("ian", :inspector))
+    roles: List<Text> = ["planner", "mechanic", "inspector", "inspector", "inspector"]
+    var day = Day {
+      people: by_id([hangar.pat, hangar.mo, hangar.ida, ivy, ian]),
+      model: Model { roles: by_id(roles) },
+      rng: random.new(seed),
+      hangar,
+    }
+
+    var outcomes = Set<Text>()
+    for _ in 0..400 {
+      if day.rng.below(15) == 0 { day.change_a_role() }
+      outcomes.add(day.work())
+      day.expect_agreement()
+    }
+
+    // The day was long enough for each of the 9 actions to succeed, and for all 10 refusals.
+    expect outcomes.size == 19
   })
+}
+
+fn by_id<T: Copy>(accounts: [T]) -> Map<Int, T> {
+  Map.of_pairs(List.filled_by(accounts.size, at => (at + 1, accounts[at])))
 }
