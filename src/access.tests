@@ -2,7 +2,7 @@
 import keys { KeyChecks }
 import server/access_test { Customer }
 import server/request_search
-import server/scenarios { TestClient }
+import server/scenarios { Reply, TestClient }
 import server/test_db
 import ./scene { Hangar, server_keys }
 
@@ -66,6 +66,57 @@ fn set_up_aircraft(name: Str) -> Customer {
 test "each route keeps to its roles" {
   set_time_limit(5m)
   access_test.run(with_crew, set_up_aircraft, [:shared("/*")], read_rows: test_db.rows)
+}
+
+// Each value in the hangar's tables, by its table, its row and its column.
+fn stored_values() -> Map<Text, Text?> {
+  rows = test_db.rows("""
+    select concat_ws(' ', name, id, key), value from (
+      select 'account' as name, id::text, to_jsonb(account) as columns from account
+      union all select 'template', code, to_jsonb(template) from template
+      union all select 'aircraft', registration, to_jsonb(aircraft) from aircraft
+      union all select 'visit', id::text, to_jsonb(visit) from visit
+      union all select 'job', id::text, to_jsonb(job) from job
+      union all select 'step_set', id::text, to_jsonb(step_set) from step_set
+      union all select 'need', job_id || '/' || panel, to_jsonb(need) from need
+    ) as stored, jsonb_each_text(columns)
+    """)
+  Map.of(rows, row => (row[0] else panic("every value has a place"), row[1]))
+}
+
+// Expects a signature to have this account and the server's time, at `signed` in the reply. Returns
+// the places whose values it changed, added or removed.
+fn changed_by(account: Int, signed: Str, request: fn() -> Reply) -> List<Text> {
+  scenarios.wait(1m)
+  before = stored_values()
+  reply = request()
+  after = stored_values()
+  expect reply.int_at("{signed}_by") == account and reply.is_time_near("{signed}_at", 0s)
+  places = Set.of(before.keys() + after.keys()).keys()
+  places.filter(place => before.get(place) != after.get(place)).sorted()
+}
+
+// These work only once, so the access test can't run its `never_changes` queries around them.
+test "a signature changes nothing but its own name and time" {
+  (role, account) = each(("mechanic", 2), ("inspector", 3))
+  with_crew(() => {
+    // Other jobs and sets are in every state, and some are for the same panels.
+    _ = set_up_aircraft("other")
+    (pat, signer) = (crew_member("planner"), crew_member(role))
+    ivy = scene.add_person("ivy", :inspector)
+    hangar = Hangar { pat, mo: signer, ida: ivy, visit: scene.add_visit(pat) }
+    job = hangar.add_job(["C"])
+    set = signer.get("/visits/{hangar.visit}/step-sets").int_at("items.0.id")
+
+    expect changed_by(account, "steps.0.signed", () => scene.sign(signer, set, "opening"))
+      == ["step_set {set} opened_at", "step_set {set} opened_by"]
+    expect changed_by(account, "finished", () => scene.finish(signer, job))
+      == ["job {job} finished_at", "job {job} finished_by", "job {job} status"]
+    expect changed_by(account, "steps.1.signed", () => scene.sign(signer, set, "closing"))
+      == ["step_set {set} closed_at", "step_set {set} closed_by"]
+    expect changed_by(4, "steps.2.signed", () => scene.sign(ivy, set, "inspection"))
+      == ["step_set {set} inspected_at", "step_set {set} inspected_by"]
+  })
 }
 
 // A request that broke one of the database's rules would get a 500.
