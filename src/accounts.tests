@@ -1,6 +1,7 @@
 import keys { KeyChecks }
 import server/scenarios { anonymous }
-import ./scene { add_person, admin, refusal, server_keys, with_server, with_token }
+import server/two_worlds
+import ./scene { Hangar, add_person, admin, refusal, server_keys, with_server, with_token }
 
 with scenarios, Keys, KeyChecks = server_keys()
 
@@ -39,4 +40,37 @@ test "only the admin manages accounts" {
     expect mo.delete("/accounts/1/token").status() == 403
     expect admin().patch("/accounts/1", promotion).text_at("role") == "inspector"
   })
+}
+
+test "a token is never logged or sent to the database, even for a retry" {
+  with_server(() => {
+    _ = add_person("ann", :planner)
+    since = scenarios.checkpoint()
+    issuer = admin().with_header("idempotency-key", "token")
+    token = issuer.post("/accounts/1/token", "").text_at("token")
+    expect scene.add_visit(with_token("ann", token)) == 1
+
+    expect since.places_reached(token) == []
+    expect since.places_reached("G-ABCD").has(:peer("sql"))  // So it does look there.
+  })
+}
+
+// A reply that showed a token's hash, or depended on it, would change when that's removed.
+test "nobody else can tell anything about a person's token" {
+  set_time_limit(2m)
+  two_worlds.run(
+    steps => with_server(steps),
+    worlds => {
+      (ann, pat) = (add_person("ann", :mechanic), add_person("pat", :planner))
+      ida = add_person("ida", :inspector)
+      hangar = Hangar { pat, mo: ann, ida, visit: scene.add_visit(pat) }
+      job = hangar.add_job(["A", "B"])
+      _ = (scene.sign(ann, 1, "opening"), hangar.add_job(["B"]), hangar.replan(job, "defer"))
+      expect scene.sign(ann, 1, "closing").status() == 200
+
+      outsiders = [pat, ida, anonymous()]
+      _ = worlds.secretly(owner: ann, outsiders, () => admin().delete("/accounts/1/token"))
+      expect outsiders.map(other => scene.sign(other, 1, "inspection").status()) == [403, 200, 401]
+    },
+  )
 }
