@@ -19,6 +19,8 @@ import ./jobs
 import ./visits
 import ./templates
 
+// ## Locks
+
 // No route changes a job or a step until its transaction has locked an aircraft.
 claim before access.jobs_for(_) inside db.change { access.lock_aircraft returned _ }
 claim before access.jobs_to_sign(_) inside db.change { access.lock_aircraft returned _ }
@@ -41,7 +43,7 @@ claim before signing.save_job(_, _, was, _) inside db.change { jobs.lock returne
 claim before signing.save_set(_, _, was, _) inside db.change { step_sets.lock returned was }
 claim before planning.leave_steps(_, _, id) inside db.change { jobs.lock(_, id) returned _ }
 
-// A job gets steps for all of its panels, in a visit of the aircraft that was locked.
+// Steps are asked for with all of a job's panels, in a visit of the aircraft that was locked.
 claim before planning.join_steps(_, _, visit, id, panels) inside db.change {
   any jobs.insert(_, _, home, _) returned job {
     job.id.value == id and job.panels == panels and home == visit
@@ -56,6 +58,8 @@ claim before planning.join_steps(_, _, visit, id, panels) inside db.change {
 // What a signature depends on is read after the lock.
 claim before signing.jobs_behind(_, id) inside db.change { step_sets.lock(_, id) returned _ }
 claim before step_sets.of_job(_, id) inside db.change { jobs.lock(_, id) returned _ }
+
+// ## What's saved
 
 // A set is only saved with one more step signed, in the name of the caller.
 claim before signing.save_set(_, signer, was, now) inside db.change {
@@ -79,19 +83,25 @@ claim before signing.save_set(_, signer, was, now) inside db.change {
   }
 }
 
-// No panel is opened while an earlier opening of it is under way.
+// No panel is opened unless, since the lock, no earlier opening of it was found to be under way.
 claim before signing.save_set(_, _, was, now) inside db.change {
-  now.opened_by == was.opened_by or step_sets.under_way(_, was.aircraft, was.panel) returned none
+  now.opened_by == was.opened_by or after step_sets.lock returned _ {
+    step_sets.under_way(_, was.aircraft, was.panel) returned none
+  }
 }
 
-// A job is only signed while it's planned and all of its panels are open, in the name of the
-// caller.
-claim before signing.save_job(_, signer, was, now) inside db.change {
-  was.status == :planned and now.finished_by == signer.id and any jobs.lock(_, id) returned job {
+// A job is only signed while it's planned and all of its panels are open.
+claim before signing.save_job(_, _, was, _) inside db.change {
+  was.status == :planned and any jobs.lock(_, id) returned job {
     job == was and any step_sets.of_job(_, job_id) returned sets {
       job_id == id and steps.are_all_open(was.panels, sets)
     }
   }
+}
+
+// It's signed in the name of the caller, and nothing else about it changes.
+claim before signing.save_job(_, signer, was, now) inside db.change {
+  now == jobs.Job { ..was, status: :finished, finished_by: signer.id, finished_at: now.finished_at }
 }
 
 // A planner never changes a finished or a canceled job, and never signs one.
@@ -105,6 +115,8 @@ claim before jobs.save(_, _, was, now) inside db.change {
 claim before planning.remove_sets(_, _, sets) inside db.change {
   every set in sets { set.opened_by is none }
 }
+
+// ## Roles
 
 // Only planners plan, only mechanics and inspectors sign work, and only inspectors inspect.
 claim before access.jobs_for(by) inside db.change { has_role(by.id, [:planner]) }
@@ -123,6 +135,8 @@ spec fn has_role(account: Int, roles: [access.Role]) -> Bool {
     id == account and every role in allowed { roles.has(role) }
   }
 }
+
+// ## The server
 
 fn add_routes(edit router: http.Router<Text>) {
   accounts.add_routes(edit router)
