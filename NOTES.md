@@ -17,6 +17,9 @@ SPEC.md is silent on these. Each has the answer that the program gives today.
 5. Every planned job has steps for each of its panels. A visit's jobs share one set for a panel, and an unsigned set that no job needs is removed.
 6. Work is signed in the order that it can be done: the opening, the jobs, the closing, and then the inspection.
 7. Only planners plan, only mechanics and inspectors sign work, and only inspectors inspect.
+8. A signed job stays behind the sets that it was signed behind, since rule 4 goes by those.
+9. A job keeps its panels, and no job, set or visit changes aircraft.
+10. A token is shown once, to the admin, and is never stored or logged.
 
 ## Other rules
 - Canceling a job is final. To get the work back, copy its template again.

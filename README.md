@@ -59,22 +59,41 @@ Each takes a bearer token, apart from `GET /healthz`. Anyone who's signed in may
 - A refusal is a 409 with an `error` and a `code`: `already_signed`, `out_of_order`, `panel_held`, `jobs_unfinished`, `own_work`, `panel_not_open`, `wrong_status`, `same_visit`, `other_aircraft` or `name_taken`.
 
 ## What's proved, checked and tested
-**Proved,** of the decisions in src/steps.stet and src/job_status.stet, for any facts that they're given:
-- A set is chosen for removal exactly when it's unopened and no job needs it. So an opened panel's closing never is.
-- A new job joins a set for its own panel that hasn't been closed, whenever there is one.
-- A closing is refused while the set has an unfinished job.
-- An inspection is refused to whoever signed the set's opening, its closing or one of its jobs.
-- Signing skips no step and replaces no signature. If a set's earlier steps were signed in order, its next is refused only for the reasons above, or because an earlier opening of the panel hasn't been inspected.
-- No action is allowed on a finished job, and only a planned job can be finished.
+**Proved of every route,** including any that's added later (the claims in src/main.stet). Each is about the rows that the route has read:
+- A route changes a job or a step only after locking the aircraft that it found for that job, set or visit. It reads the job or the set again after the wait, and only then what a signature depends on.
+- A panel isn't closed while a job behind it is unfinished, or opened while an earlier opening of it hasn't been inspected.
+- Nobody inspects a set whose opening, closing or jobs they signed.
+- A job is signed only while it's planned and each of its panels is open.
+- A signature is in the caller's name. It replaces no other, and changes nothing else in its row.
+- A finished or a canceled job is never changed, and an opened set is never removed, so it keeps its closing.
+- Only a planner adds or replans jobs, only a mechanic or an inspector signs, and only an inspector inspects.
 
-It's also proved that no route changes a job or a step before its transaction has locked an aircraft. Locking the right one, reading the facts after that (such as which jobs are unfinished and who signed them) and saving the decisions are only tested.
+A server that refused everything would keep those. So it's also **proved of the decisions** in src/steps.stet, src/job_status.stet and `signing.sign_job` that:
+- If a set's earlier steps were signed in order, no step can be skipped, and its next is refused only for the reasons above.
+- A planned job can be finished whenever its panels are open, and a planned or a deferred one can be canceled.
+- Of the sets that a job has left, exactly the unopened ones that no job needs are chosen for removal.
+- The set that's chosen for a new job is an unclosed one for its own panel, whenever there is one.
+
+**The proofs stop at the SQL.** They know which function was called with which values, and not which rows its statement reads, writes or locks. So it's only tested that a query finds all of a set's jobs, a job's sets or an account's role, and that the lock makes others wait. They take it that sign-in found the right account, and that a job, a set or a visit never changes aircraft, which the database checks. They don't cover the replies, or that a job's chosen sets are the ones that are saved for it.
 
 **Checked by the database at every commit** (src/database.stet), whichever route or program writes:
-- Signed steps and signed jobs aren't deleted or changed. A closing is in the same row as its opening.
+- Signed steps, signed jobs and canceled jobs aren't deleted or changed. A closing is in the same row as its opening.
+- A signed job stays behind the sets that it was signed behind. Only a planned job joins a set, and only for one of its own panels.
 - No closed set has an unfinished job, and no inspector has signed the same set's other steps or its jobs.
 - Each planned job has a set for each of its panels. A visit has at most one unclosed set for a panel, and no unopened set without a job.
 - A set's steps are signed in order, and a job only once its panels have been opened. An aircraft's panel has one uninspected opening at a time.
+- A job keeps its panels, and no job, set or visit changes aircraft.
 
-**Only tested:** who may call each route, the answers to reads, that a job stays with its aircraft, and retries. The tests compare the server with a plain model over random days of work, race people against each other, crash the server and lose its replies, and load two real copies at once (test/busy_hangar.py).
+**Only tested,** besides the SQL: who may call the other routes, the answers to reads, a signature's time, retries, and that tokens stay secret.
+
+| Test | What it does |
+|-|-|
+| src/model.tests | Compares the server with a plain model after each request of three random days, with two aircraft and people who change roles |
+| src/locks.tests | Holds an aircraft's lock and queues pairs of requests behind it. Both have to wait, and end as if they had been sent in turn |
+| src/races.tests | Races people against each other, crashes the server and loses its replies |
+| src/access.tests | Tries every route in every role, and compares the hangar's tables before and after each kind of signature |
+| src/accounts.tests | Looks for a token in the log, in what's sent to the database and in other people's replies |
+| src/database.tests | Sends the database writes that break its rules |
+| test/busy_hangar.py | Loads two real copies of the server at once |
 
 "Own work" goes by account, so the admin has to give each person just one.
