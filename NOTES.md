@@ -30,4 +30,5 @@ SPEC.md is silent on these. Each has the answer that the program gives today.
 - There's no catalog of panels or aircraft. A panel that has never been opened is reported as not open, and an aircraft with no visits gets 404.
 - A signature has the server's time and the caller's account. Nobody signs for someone else.
 - Accounts, templates, visits and jobs are never deleted, and two accounts can't have the same name.
+- A request goes by the role that its caller had when it began, even if that changes while it waits for the aircraft.
 - The admin has no account, and can neither plan nor sign.

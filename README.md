@@ -60,7 +60,7 @@ Each takes a bearer token, apart from `GET /healthz`. Anyone who's signed in may
 
 ## What's proved, checked and tested
 **Proved of every route,** including any that's added later (the claims in src/main.stet). Each is about the rows that the route has read:
-- A route changes a job or a step only after locking the aircraft that it found for that job, set or visit. It reads the job or the set again after the wait, and only then what a signature depends on.
+- A route changes a job or a step only after locking the aircraft that it found for that job, set or visit. It reads the job or the set again after the wait, and only then the other jobs and sets that a signature depends on.
 - A panel isn't closed while a job behind it is unfinished, or opened while an earlier opening of it hasn't been inspected.
 - Nobody inspects a set whose opening, closing or jobs they signed.
 - A job is signed only while it's planned and each of its panels is open.
