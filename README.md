@@ -78,10 +78,10 @@ A server that refused everything would keep those. So it's also **proved of the 
 
 **Checked by the database at every commit** (src/database.stet), whichever route or program writes:
 - Signed steps, signed jobs and canceled jobs aren't deleted or changed. A closing is in the same row as its opening.
-- A signed job stays behind the sets that it was signed behind. Only a planned job joins a set, and only for one of its own panels.
+- A signed job stays behind the sets that it was signed behind.
 - No closed set has an unfinished job, and no inspector has signed the same set's other steps or its jobs.
-- Each planned job has a set for each of its panels. A visit has at most one unclosed set for a panel, and no unopened set without a job.
-- A set's steps are signed in order, and a job only once its panels have been opened. An aircraft's panel has one uninspected opening at a time.
+- A planned or a finished job has a set for each of its panels, and for no other. A deferred or a canceled one has none. A visit has at most one unclosed set for a panel, and no unopened set without a job.
+- A set's steps are signed in order, and a job only while its panels are open. An aircraft's panel has one uninspected opening at a time.
 - A job keeps its panels, and no job, set or visit changes aircraft.
 
 **Only tested,** besides the SQL: who may call the other routes, the answers to reads, a signature's time, retries, and that tokens stay secret.

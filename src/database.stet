@@ -170,15 +170,6 @@ pub Migrations is db.Schema {
       "need",
       "not exists (select 1 from job where job.id = old.job_id and job.status = 'finished')",
     ),
-    db_rules.on_insert(
-      "need_is_for_a_planned_job",
-      "need",
-      """
-        exists (
-          select 1 from job
-          where job.id = new.job_id and job.status = 'planned' and new.panel = any(job.panels))
-        """,
-    ),
     db_rules.on_update(
       "set_stays_in_place",
       "step_set",
@@ -206,5 +197,28 @@ pub Migrations is db.Schema {
       "visit",
       "(new.id, new.aircraft) = (old.id, old.aircraft)",
     ),
+    // These two replace looser rules. A rule on each new need would do too, but slows planning.
+    db_rules.always(
+      "job_has_just_its_steps",
+      "job",
+      """
+        (select count(*) = count(*) filter (where need.panel = any(job.panels))
+            and count(*)
+              = case when job.status in ('planned', 'finished') then cardinality(job.panels) else 0 end
+          from need where need.job_id = job.id)
+        """,
+    ),
+    db_rules.drop("job_has_its_steps"),
+    db_rules.on_update(
+      "job_is_signed_while_panels_are_open",
+      "job",
+      """
+        new.status <> 'finished' or not exists (
+          select 1 from need join step_set on step_set.id = need.step_set_id
+          where need.job_id = new.id
+            and (step_set.opened_by is null or step_set.closed_by is not null))
+        """,
+    ),
+    db_rules.drop("job_is_finished_behind_open_panels"),
   ]
 }

@@ -63,7 +63,7 @@ test "the database refuses a write that breaks a rule" {
     expect_refused("signed_in_order", [
       "update step_set set inspected_by = 3, inspected_at = now() where id = 2",
     ])
-    expect_refused("job_is_finished_behind_open_panels", [
+    expect_refused("job_is_signed_while_panels_are_open", [
       "update job set status = 'finished', finished_by = 2, finished_at = now() where id = 1",
     ])
 
@@ -72,7 +72,11 @@ test "the database refuses a write that breaks a rule" {
       "insert into need values (5, 1, 'A', 1)",
     ])
 
-    expect_refused("job_has_its_steps", ["update job set status = 'planned' where id = 4"])
+    expect_refused("canceled_job_is_final", ["update job set status = 'planned' where id = 4"])
+    expect_refused("job_has_just_its_steps", [
+      "insert into job values (5, 1, 'JOB', 'JOB', array['A'], 'planned')",
+    ])
+    expect_refused("job_has_just_its_steps", ["delete from need where job_id = 2"])
     expect_refused("unopened_set_is_needed", [
       "delete from need where job_id = 1",
       "update job set status = 'canceled' where id = 1",
@@ -111,17 +115,19 @@ test "a finished job stays behind the sets that it was signed behind" {
   })
 }
 
-test "only a planned job joins a set, and only for one of its own panels" {
+test "a job is only behind its own panels, and is only signed while they're open" {
   with_hangar(hangar => {
     set_up(hangar)
     deferred = hangar.add_job(["C"])
     expect deferred == 5 and hangar.replan(deferred, "defer").status() == 200
 
-    expect_refused("need_is_for_a_planned_job", ["insert into need values (2, 1, 'A', 1)"])
-    expect_refused("need_is_for_a_planned_job", ["insert into need values (3, 1, 'B', 2)"])
+    expect_refused("job_has_just_its_steps", ["insert into need values (2, 1, 'A', 1)"])
+    expect_refused("job_has_just_its_steps", ["insert into need values (3, 1, 'B', 2)"])
+    expect_refused("job_has_just_its_steps", ["insert into need values (4, 1, 'A', 1)"])
+    expect_refused("job_has_just_its_steps", ["insert into need values (5, 1, 'C', 3)"])
 
     // This would sign the job behind a panel that's closed already.
-    expect_refused("need_is_for_a_planned_job", [
+    expect_refused("job_is_signed_while_panels_are_open", [
       "update job set status = 'planned' where id = 5",
       "insert into need values (5, 1, 'C', 3)",
       "update job set status = 'finished', finished_by = 2, finished_at = now() where id = 5",
