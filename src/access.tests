@@ -68,29 +68,13 @@ test "each route keeps to its roles" {
   access_test.run(with_crew, set_up_aircraft, [:shared("/*")], read_rows: test_db.rows)
 }
 
-// Each value in the hangar's tables, by its table, its row and its column.
-fn stored_values() -> Map<Text, Text?> {
-  rows = test_db.rows("""
-    select concat_ws(' ', name, id, key), value from (
-      select 'account' as name, id::text, to_jsonb(account) as columns from account
-      union all select 'template', code, to_jsonb(template) from template
-      union all select 'aircraft', registration, to_jsonb(aircraft) from aircraft
-      union all select 'visit', id::text, to_jsonb(visit) from visit
-      union all select 'job', id::text, to_jsonb(job) from job
-      union all select 'step_set', id::text, to_jsonb(step_set) from step_set
-      union all select 'need', job_id || '/' || panel, to_jsonb(need) from need
-    ) as stored, jsonb_each_text(columns)
-    """)
-  Map.of(rows, row => (row[0] else panic("every value has a place"), row[1]))
-}
-
 // Expects a signature to have this account and the server's time, at `signed` in the reply. Returns
 // the places whose values it changed, added or removed.
 fn changed_by(account: Int, signed: Str, request: fn() -> Reply) -> List<Text> {
   scenarios.wait(1m)
-  before = stored_values()
+  before = scene.stored_values()
   reply = request()
-  after = stored_values()
+  after = scene.stored_values()
   expect reply.int_at("{signed}_by") == account and reply.is_time_near("{signed}_at", 0s)
   places = Set.of(before.keys() + after.keys()).keys()
   places.filter(place => before.get(place) != after.get(place)).sorted()

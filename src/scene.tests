@@ -94,3 +94,19 @@ pub fn refusal(reply: Reply) -> Text {
   expect reply.status() == 409
   reply.text_at("code")
 }
+
+// Each value in the hangar's tables, by its table, its row and its column.
+pub fn stored_values() -> Map<Text, Text?> {
+  rows = test_db.rows("""
+    select concat_ws(' ', name, id, key), value from (
+      select 'account' as name, id::text, to_jsonb(account) as columns from account
+      union all select 'template', code, to_jsonb(template) from template
+      union all select 'aircraft', registration, to_jsonb(aircraft) from aircraft
+      union all select 'visit', id::text, to_jsonb(visit) from visit
+      union all select 'job', id::text, to_jsonb(job) from job
+      union all select 'step_set', id::text, to_jsonb(step_set) from step_set
+      union all select 'need', job_id || '/' || panel, to_jsonb(need) from need
+    ) as stored, jsonb_each_text(columns)
+    """)
+  Map.of(rows, row => (row[0] else panic("every value has a place"), row[1]))
+}
