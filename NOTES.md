@@ -20,6 +20,7 @@ SPEC.md is silent on these. Each has the answer that the program gives today.
 8. A signed job stays behind the sets that it was signed behind, since rule 4 goes by those.
 9. A job keeps its panels, and no job, set or visit changes aircraft.
 10. A token is shown once, to the admin, and is never stored or logged.
+11. Once the admin is told that a token or a role has been taken away, nothing more is saved by it.
 
 ## Other rules
 - Canceling a job is final. To get the work back, copy its template again.
@@ -30,5 +31,5 @@ SPEC.md is silent on these. Each has the answer that the program gives today.
 - There's no catalog of panels or aircraft. A panel that has never been opened is reported as not open, and an aircraft with no visits gets 404.
 - A signature has the server's time and the caller's account. Nobody signs for someone else.
 - Accounts, templates, visits and jobs are never deleted, and two accounts can't have the same name.
-- A request goes by the role that its caller had when it began, even if that changes while it waits for the aircraft.
+- Changing someone's role or token waits for their writes that are under way, which go first. If that wait runs out of time, the admin gets an error and has to try again. A read that has begun may still be answered.
 - The admin has no account, and can neither plan nor sign.

@@ -91,6 +91,7 @@ A server that refused everything would keep those. So it's also **proved of the 
 | src/model.tests | Compares the server with a plain model after each request of three random days, with two aircraft and people who change roles |
 | src/locks.tests | Holds an aircraft's lock and queues pairs of requests behind it. Both have to wait, and end as if they had been sent in turn |
 | src/races.tests | Races people against each other, crashes the server and loses its replies |
+| src/lost_access.tests | Takes a token or a role away during each kind of write. Nothing may be saved once the admin has been answered |
 | src/access.tests | Tries every route in every role, and compares the hangar's tables before and after each kind of signature |
 | src/accounts.tests | Looks for a token in the log, in what's sent to the database and in other people's replies |
 | src/database.tests | Sends the database writes that break its rules |

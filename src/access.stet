@@ -19,51 +19,86 @@ pub type Role = planner | mechanic | inspector
 pub Role is Json
 pub Role is Row
 
-// The admin manages the accounts, and has none. So the admin can neither plan nor sign.
-const admin_id: Str = "admin"
+// The admin manages the accounts, and has none. So the admin's token can neither plan nor sign.
+pub type Login = admin | person(account: Int, token_hash: [u8; 32])
+
+// Idempotency keys go by this, so they outlast a token.
+fn Login.name(self) -> Text {
+  match self {
+    :admin => "admin"
+    :person(account, _) => "{account}"
+  }
+}
+
 pub const admin_rank = 1
 const account_rank = 0
 
 data TokenOwner is Row { id: Int }
 
 // The admin's token is a setting. Every other is stored, as its hash.
-pub fn sign_in(request: http.SignInRequest, admin_token: keys.Key) -> auth.SignIn<Text> {
+pub fn sign_in(request: http.SignInRequest, admin_token: keys.Key) -> auth.SignIn<Login> {
   proof = auth.verify_key("ADMIN_TOKEN", request.bearer(), admin_token) catch e {
     return auth.key_unavailable(e)
   }
 
   if proof is not none {
-    return auth.by_proof_lookup(proof, _ => :found(copy admin_id, admin_rank))
+    return auth.by_proof_lookup_with_id(proof, _ => :found(Login.admin, admin_rank), Login.name)
   }
 
-  auth.by_hash(request.bearer(), hash => {
-    owner = Accounts.whole().find_by_token<TokenOwner>("token_hash", hash) else return :unknown
-    :found("{owner.id}", account_rank)
-  })
+  auth.by_hash_with_id(request.bearer(), find_person, Login.name)
 }
 
-// Returns the caller's account, or fails with 403. The admin can change a role at any time, so it's
-// read in the request's own transaction.
-fn account_with_role(edit tx: Tx, caller: SignedIn<Text>, allowed: [Role]) -> Int {
-  claim if succeeds { caller.id.to_int() == result }
+fn find_person(take hash: [u8; 32]) -> auth.LookupResult<Login> {
+  owner = Accounts.whole().find_by_token<TokenOwner>("token_hash", hash) else return :unknown
+  :found(:person(owner.id, hash), account_rank)
+}
+
+// Returns the caller's account, whose token and role then can't change until the commit. Fails with
+// 401 if the token has been taken away since sign-in, or with 403 for another role.
+fn account_with_role(edit tx: Tx, caller: SignedIn<Login>, allowed: [Role]) -> Int {
   claim if succeeds {
-    any Tx.one<Role> returned found { found is some(role) and allowed.has(role) }
+    caller.id is :person(account, token_hash)
+      and result == account
+      and hold_account(_, account) returned _
+      and after hold_account returned _ {
+        any current_role(_, id, hash) returned found {
+          id == account and hash == token_hash and found is some(role) and allowed.has(role)
+        }
+      }
   }
 
-  if caller.id.to_int() is some(id)
-      and tx.one<Role>("select role from {accounts()} where id = {id}") is some(role)
-      and allowed.has(role) {
-    return id
-  }
+  :person(account, token_hash) = caller.id else fail wrong_role()
+  hold_account(edit tx, account)
+  role = current_role(edit tx, account, token_hash) else fail error.new(401, "sign in to do this")
+  if not allowed.has(role) { fail wrong_role() }
+  account
+}
 
-  fail error.forbidden("Your role doesn't allow that.")
+fn wrong_role() -> error.Error { error.forbidden("Your role doesn't allow that.") }
+
+// It's none if that's no longer the account's token.
+fn current_role(edit tx: Tx, account: Int, token_hash: [u8; 32]) -> Role? {
+  tx.one<Role>("select role from {accounts()} where id = {account} and token_hash = {token_hash}")
+}
+
+// A person's writes share their account's lock, and the admin needs it alone. It isn't the row's
+// own lock, since Postgres lets new sharers of a row pass the admin, so a busy token couldn't be
+// revoked.
+fn hold_account(edit tx: Tx, account: Int) {
+  _ = tx.one<Int>("select 1 from pg_advisory_xact_lock_shared({lock_of(account)})")
+}
+
+type LockKey {}
+
+fn lock_of(account: Int) -> sql.Fragment<LockKey> {
+  "hashtextextended(current_schema() || ' account', {account})"
 }
 
 pub check Planner { pub readonly id: Int }
 
-pub Planner is verbs.Caller<Text> {
+pub Planner is verbs.Caller<Login> {
   checks = ["planner"]
-  fn admit(take by: SignedIn<Text>, _given: (), edit tx: Tx) -> Planner {
+  fn admit(take by: SignedIn<Login>, _given: (), edit tx: Tx) -> Planner {
     Planner { id: account_with_role(edit tx, by, [:planner]) }
   }
 }
@@ -71,18 +106,18 @@ pub Planner is verbs.Caller<Text> {
 // Someone who may sign work. An inspector may too, but then can't inspect it.
 pub check Signer { pub readonly id: Int }
 
-pub Signer is verbs.Caller<Text> {
+pub Signer is verbs.Caller<Login> {
   checks = ["mechanic or inspector"]
-  fn admit(take by: SignedIn<Text>, _given: (), edit tx: Tx) -> Signer {
+  fn admit(take by: SignedIn<Login>, _given: (), edit tx: Tx) -> Signer {
     Signer { id: account_with_role(edit tx, by, [:mechanic, :inspector]) }
   }
 }
 
 pub check Inspector { pub readonly signer: Signer }
 
-pub Inspector is verbs.Caller<Text> {
+pub Inspector is verbs.Caller<Login> {
   checks = ["inspector"]
-  fn admit(take by: SignedIn<Text>, _given: (), edit tx: Tx) -> Inspector {
+  fn admit(take by: SignedIn<Login>, _given: (), edit tx: Tx) -> Inspector {
     Inspector { signer: Signer { id: account_with_role(edit tx, by, [:inspector]) } }
   }
 }
@@ -98,7 +133,13 @@ pub Accounts is row_ids.Table {
 }
 
 pub fn accounts() -> sql.Rows<Accounts> { Accounts.rows().read_only() }
-pub fn accounts_for(_: Staff<Text>) -> sql.Writable<Accounts, sql.Everyone> { Accounts.rows() }
+pub fn accounts_to_add(_: Staff<Login>) -> sql.Writable<Accounts, sql.Everyone> { Accounts.rows() }
+
+// Waits for the account's writes that are under way, and holds off any more until the commit.
+pub fn lock_account(edit tx: Tx, _: Staff<Login>, id: Int) -> sql.Writable<Accounts, sql.Everyone> {
+  _ = tx.one<Int>("select 1 from pg_advisory_xact_lock({lock_of(id)})")
+  Accounts.rows().where("id = {id}")
+}
 
 pub type Templates {}
 Templates is tables.Shared { name = "template" }

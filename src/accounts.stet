@@ -8,9 +8,9 @@ import server/http { Created, SignedIn, Staff }
 import server/owned
 import server/row_ids { Id }
 import server/verbs { Verbs }
-import ./access { Accounts, Role }
+import ./access { Accounts, Login, Role }
 
-pub fn add_routes(edit router: http.Router<Text>) {
+pub fn add_routes(edit router: http.Router<Login>) {
   router.change("POST /accounts", add_account)
   router.read("GET /accounts", list_accounts)
   router.change("PATCH /accounts/:id", change_role)
@@ -25,37 +25,37 @@ type Name = Text where 1 <= it.char_count() <= 100
 data NewAccount is Json { name: Name, role: Role }
 data Account is Json, Row { id: Id<Accounts>, name: Text, role: Role }
 
-fn add_account(admin: Staff<Text>, edit tx: Tx, new: NewAccount) -> Created<Account> {
+fn add_account(admin: Staff<Login>, edit tx: Tx, new: NewAccount) -> Created<Account> {
   added = tx.execute_one<Account>("""
-    insert into {access.accounts_for(admin)} (name, role) values ({new.name}, {new.role})
+    insert into {access.accounts_to_add(admin)} (name, role) values ({new.name}, {new.role})
     on conflict (name) do nothing returning id, name, role
     """)
   Created(added else fail error.conflict("Another account has that name.", code: "name_taken"))
 }
 
-fn list_accounts(_: SignedIn<Text>, paging: owned.Wanted<100>) -> Page<Account> {
+fn list_accounts(_: SignedIn<Login>, paging: owned.Wanted<100>) -> Page<Account> {
   db.page<Account>(access.accounts(), "id", paging.page())
 }
 
 data NewRole is Json { role: Role }
 
 // A mechanic who becomes an inspector keeps their account, so their earlier work is still theirs.
-fn change_role(admin: Staff<Text>, edit tx: Tx, id: Int, new: NewRole) -> Account {
-  error.found(tx.execute_one<Account>("""
-    update {access.accounts_for(admin)} set role = {new.role} where id = {id}
-    returning id, name, role
-    """))
+fn change_role(admin: Staff<Login>, edit tx: Tx, id: Int, new: NewRole) -> Account {
+  account = access.lock_account(edit tx, admin, id)
+  error.found(
+    tx.execute_one<Account>("update {account} set role = {new.role} returning id, name, role")
+  )
 }
 
 // The account's last token stops working.
-fn replace_token(admin: Staff<Text>, edit tx: Tx, id: Int) -> http.Response {
+fn replace_token(admin: Staff<Login>, edit tx: Tx, id: Int) -> http.Response {
+  account = access.lock_account(edit tx, admin, id)
   token = auth.new_token()
-  tx.must_change(
-    "update {access.accounts_for(admin)} set token_hash = {token.hash} where id = {id}"
-  )
+  tx.must_change("update {account} set token_hash = {token.hash}")
   http.json_with_token(201, "token", token)
 }
 
-fn revoke_token(admin: Staff<Text>, edit tx: Tx, id: Int) {
-  tx.must_change("update {access.accounts_for(admin)} set token_hash = null where id = {id}")
+fn revoke_token(admin: Staff<Login>, edit tx: Tx, id: Int) {
+  account = access.lock_account(edit tx, admin, id)
+  tx.must_change("update {account} set token_hash = null")
 }

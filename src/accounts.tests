@@ -30,6 +30,16 @@ test "a token works until it's replaced or revoked" {
   })
 }
 
+test "a write isn't done twice if it's retried with the account's new token" {
+  with_server(() => {
+    first = add_person("ann", :planner).with_header("idempotency-key", "visit")
+    expect scene.add_visit(first) == 1
+    second = with_token("ann", admin().post("/accounts/1/token", "").text_at("token"))
+    expect scene.add_visit(second.with_header("idempotency-key", "visit")) == 1
+    expect scene.add_visit(add_person("bo", :planner).with_header("idempotency-key", "visit")) == 2
+  })
+}
+
 test "only the admin manages accounts" {
   with_server(() => {
     mo = add_person("mo", :mechanic)

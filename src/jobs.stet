@@ -8,14 +8,14 @@ import server/owned
 import server/row
 import server/row_ids { Id }
 import server/verbs { Verbs }
-import ./access { Jobs, Planner }
+import ./access { Jobs, Login, Planner }
 import ./job_status { Action, Status }
 import ./names { Code }
 import ./planning
 import ./templates { Template }
 import ./visits { Visit }
 
-pub fn add_routes(edit router: http.Router<Text>) {
+pub fn add_routes(edit router: http.Router<Login>) {
   router.change("POST /visits/:visit_id/jobs", add_job)
   router.query("GET /visits/:visit_id/jobs", list_jobs)
   router.query("GET /jobs/:id", show_job)
@@ -83,12 +83,12 @@ fn insert(edit tx: Tx, planner: Planner, visit: Visit, template: Template) -> Jo
     """))
 }
 
-fn show_job(_: SignedIn<Text>, edit tx: Tx, id: Int) -> Job { find(edit tx, id) }
+fn show_job(_: SignedIn<Login>, edit tx: Tx, id: Int) -> Job { find(edit tx, id) }
 
 data Filter is http.Query { status: Status? = none, panel: Code? = none }
 
 fn list_jobs(
-  _: SignedIn<Text>,
+  _: SignedIn<Login>,
   edit tx: Tx,
   visit_id: Int,
   filter: Filter,

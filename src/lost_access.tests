@@ -9,12 +9,14 @@ import ./scene { Hangar, admin, server_keys, with_hangar }
 
 with scenarios, Keys, KeyChecks = server_keys()
 
+const hold_time = 1s
+
 // Stands in for a long queue of other writes. The tables can still be read.
 fn hold_up_writes() {
   with db.Pool = db.new_pool(), Db = test_db.of_scene() {
     db.transaction_no_retry(tx => {
       tx.execute(db.unchecked("lock table aircraft, template, visit in exclusive mode"))
-      _ = tasks.sleep(1s)
+      _ = tasks.sleep(hold_time)
     })
   }
 }
@@ -50,6 +52,26 @@ test "a mechanic signs nothing once the admin has been told that they're a plann
     )
 
     expect hangar.plan() == plan_when_told
+  })
+}
+
+test "a busy token can't put off its own revocation, and holds up nobody else's" {
+  with_hangar(hangar => {
+    _ = hangar.add_job(["A", "B"])
+    began = Clock.monotonic()
+    (_, earlier, revoked, later, other_took) = tasks.all(
+      () => hold_up_writes(),
+      () => after(100ms, () => scene.sign(hangar.mo, 1, "opening")),
+      () => after(200ms, () => admin().delete("/accounts/2/token")),
+      () => after(300ms, () => scene.sign(hangar.mo, 2, "opening")),
+      () => after(400ms, () => {
+        expect admin().delete("/accounts/3/token").status() == 204
+        Clock.monotonic() - began
+      }),
+    )
+
+    expect (earlier.status(), revoked.status(), later.status()) == (200, 204, 401)
+    expect other_took < hold_time
   })
 }
 

@@ -7,7 +7,7 @@ import system
 import server/config
 import server/db { Db }
 import server/http
-import ./access
+import ./access { Login }
 import ./accounts
 import ./database
 import ./panels
@@ -129,7 +129,10 @@ claim before signing.save_set(_, by, was, now) inside db.change {
     or (has_role(by.id, [:mechanic, :inspector]) and now.inspected_by == was.inspected_by)
 }
 
-// The account was found to have one of these roles.
+// An account that exists is only changed under its lock, so never during one of its own writes.
+claim never uses access.accounts_to_add except [accounts.add_account]
+
+// The account was found to have the caller's token and one of these roles, and is held to them.
 spec fn has_role(account: Int, roles: [access.Role]) -> Bool {
   any access.account_with_role(_, _, allowed) returned id {
     id == account and every role in allowed { roles.has(role) }
@@ -138,7 +141,7 @@ spec fn has_role(account: Int, roles: [access.Role]) -> Bool {
 
 // ## The server
 
-fn add_routes(edit router: http.Router<Text>) {
+fn add_routes(edit router: http.Router<Login>) {
   accounts.add_routes(edit router)
   templates.add_routes(edit router)
   visits.add_routes(edit router)

@@ -6,12 +6,12 @@ import server/db { Page, Tx }
 import server/http { SignedIn }
 import server/owned
 import server/verbs { Verbs }
-import ./access
+import ./access { Login }
 import ./jobs { Job }
 import ./names { Code }
 import ./step_sets { SetView }
 
-pub fn add_routes(edit router: http.Router<Text>) {
+pub fn add_routes(edit router: http.Router<Login>) {
   router.query("GET /aircraft/:aircraft/panels/:panel", show_panel)
 }
 
@@ -19,7 +19,7 @@ data PanelView { is_open: Bool, step_set: SetView?, kept_open_by: Page<Job> }
 PanelView is Json { writes_null = true }
 
 fn show_panel(
-  _: SignedIn<Text>,
+  _: SignedIn<Login>,
   edit tx: Tx,
   aircraft: Code,
   panel: Code,

@@ -3,12 +3,12 @@ import error
 import server/db { Tx }
 import server/http
 import server/verbs { Verbs }
-import ./access { Inspector, Signer }
+import ./access { Inspector, Login, Signer }
 import ./jobs { Job }
 import ./step_sets { SetView }
 import ./steps { JobGroup, Refusal, Signature, Step, StepSet }
 
-pub fn add_routes(edit router: http.Router<Text>) {
+pub fn add_routes(edit router: http.Router<Login>) {
   router.change("POST /step-sets/:id/opening", sign_opening)
   router.change("POST /jobs/:id/finish", finish_job)
   router.change("POST /step-sets/:id/closing", sign_closing)

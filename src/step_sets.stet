@@ -7,12 +7,12 @@ import server/http { SignedIn }
 import server/owned
 import server/row_ids { Id }
 import server/verbs { Verbs }
-import ./access { StepSets }
+import ./access { Login, StepSets }
 import ./names { Code }
 import ./steps { Step, StepSet }
 import ./visits
 
-pub fn add_routes(edit router: http.Router<Text>) {
+pub fn add_routes(edit router: http.Router<Login>) {
   router.query("GET /visits/:visit_id/step-sets", list_sets)
 }
 
@@ -92,7 +92,7 @@ fn waits_for(step: Step) -> sql.Where<StepSets> {
 data Filter is http.Query { panel: Code? = none, next_step: Step? = none }
 
 fn list_sets(
-  _: SignedIn<Text>,
+  _: SignedIn<Login>,
   edit tx: Tx,
   visit_id: Int,
   filter: Filter,

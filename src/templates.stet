@@ -9,10 +9,10 @@ import server/owned
 import server/row
 import server/row_ids { Id }
 import server/verbs { Verbs }
-import ./access { Planner, Templates }
+import ./access { Login, Planner, Templates }
 import ./names { Code, Title }
 
-pub fn add_routes(edit router: http.Router<Text>) {
+pub fn add_routes(edit router: http.Router<Login>) {
   router.change("PUT /templates/:code", put_template)
   router.read("GET /templates", list_templates)
   router.query("GET /templates/:code", show_template)
@@ -40,8 +40,8 @@ fn put_template(planner: Planner, edit tx: Tx, code: Code, revision: Revision) -
     """))
 }
 
-fn list_templates(_: SignedIn<Text>, paging: owned.Wanted<100>) -> Page<Template> {
+fn list_templates(_: SignedIn<Login>, paging: owned.Wanted<100>) -> Page<Template> {
   db.page<Template>(access.templates(), "code", paging.page())
 }
 
-fn show_template(_: SignedIn<Text>, edit tx: Tx, code: Code) -> Template { find(edit tx, code) }
+fn show_template(_: SignedIn<Login>, edit tx: Tx, code: Code) -> Template { find(edit tx, code) }

@@ -9,10 +9,10 @@ import server/owned
 import server/row
 import server/row_ids { Id }
 import server/verbs { Verbs }
-import ./access { Planner, Visits }
+import ./access { Login, Planner, Visits }
 import ./names { Code, Title }
 
-pub fn add_routes(edit router: http.Router<Text>) {
+pub fn add_routes(edit router: http.Router<Login>) {
   router.change("POST /visits", add_visit)
   router.read("GET /visits", list_visits)
   router.query("GET /visits/:id", show_visit)
@@ -49,7 +49,7 @@ fn add_visit(planner: Planner, edit tx: Tx, new: NewVisit) -> Created<Visit> {
 
 data Filter is http.Query { aircraft: Code? = none }
 
-fn list_visits(_: SignedIn<Text>, filter: Filter, paging: owned.Wanted<100>) -> Page<Visit> {
+fn list_visits(_: SignedIn<Login>, filter: Filter, paging: owned.Wanted<100>) -> Page<Visit> {
   var rows = access.visits()
   if filter.aircraft is some(aircraft) { rows = rows.where("aircraft = {aircraft}") }
   db.page<Visit>(rows, "id", paging.page())
@@ -58,7 +58,7 @@ fn list_visits(_: SignedIn<Text>, filter: Filter, paging: owned.Wanted<100>) -> 
 data WorkLeft is Json, Row { jobs: Int, openings: Int, closings: Int, inspections: Int }
 data Progress is Json { visit: format.Flat<Visit>, work_left: WorkLeft }
 
-fn show_visit(_: SignedIn<Text>, edit tx: Tx, id: Int) -> Progress {
+fn show_visit(_: SignedIn<Login>, edit tx: Tx, id: Int) -> Progress {
   visit = find(edit tx, id)
   work_left = row.required(tx.one<WorkLeft>("""
     select
