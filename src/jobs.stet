@@ -138,6 +138,8 @@ fn replan(edit tx: Tx, planner: Planner, id: Int, action: Action, moves_to: Int?
 }
 
 fn save(edit tx: Tx, planner: Planner, was: Job, now: Job) {
+  claim before Tx.save<Jobs, sql.Everyone, Job>(_, _, from, to) { from == was and to == now }
+
   tx.save(access.jobs_for(planner), was, now)
 }
 

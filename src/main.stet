@@ -28,12 +28,30 @@ claim before access.needs_for(_) inside db.change { access.lock_aircraft returne
 claim before access.step_sets_for(_) inside db.change { access.lock_aircraft returned _ }
 claim before access.step_sets_to_sign(_) inside db.change { access.lock_aircraft returned _ }
 
+// Only these functions write at all, so a new route can't find its own way to a table.
+claim never uses Db.write except [
+  accounts.add_account,
+  accounts.change_role,
+  accounts.replace_token,
+  accounts.revoke_token,
+  templates.put_template,
+  visits.add_visit,
+  jobs.insert,
+  jobs.save,
+  planning.join_steps,
+  planning.leave_steps,
+  signing.save_job,
+  signing.save_set,
+]
+
 // Only these functions write jobs and steps, so a new route has to keep the claims about them.
 claim never uses access.jobs_for except [jobs.insert, jobs.save]
 claim never uses access.jobs_to_sign except [signing.save_job]
 claim never uses access.step_sets_to_sign except [signing.save_set]
 claim never uses access.step_sets_for except [planning.add_set, planning.remove_sets]
 claim never uses access.needs_for except [planning.join_steps, planning.leave_steps]
+claim never uses planning.add_set except [planning.join_steps]
+claim never uses planning.remove_sets except [planning.leave_steps]
 
 // What's changed is what was locked. Each `lock` claims that it takes the lock of the row's own
 // aircraft, and a job's or a set's that it reads the row again after the wait.
@@ -119,6 +137,8 @@ claim before planning.remove_sets(_, _, sets) inside db.change {
 // ## Roles
 
 // Only planners plan, only mechanics and inspectors sign work, and only inspectors inspect.
+claim before access.templates_for(by) inside db.change { has_role(by.id, [:planner]) }
+claim before access.visits_for(by) inside db.change { has_role(by.id, [:planner]) }
 claim before access.jobs_for(by) inside db.change { has_role(by.id, [:planner]) }
 claim before access.needs_for(by) inside db.change { has_role(by.id, [:planner]) }
 claim before access.step_sets_for(by) inside db.change { has_role(by.id, [:planner]) }

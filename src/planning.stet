@@ -8,6 +8,9 @@ import ./visits { Visit }
 
 // Has a job share the visit's steps for each of its panels, and adds those that are missing.
 pub fn join_steps(edit tx: Tx, planner: Planner, visit: Visit, job_id: Int, panels: [Text]) {
+  // A set is only added to the job's own visit, and for one of its panels.
+  claim before add_set(_, _, home, panel) { home == visit and panels.has(panel) }
+
   sets = tx.all<StepSet>("""
     select * from {access.step_sets()}
     where visit_id = {visit.id} and panel = any({panels}) and inspected_by is null
@@ -31,6 +34,15 @@ fn add_set(edit tx: Tx, planner: Planner, visit: Visit, panel: Str) -> StepSet {
 
 // Takes a job off its steps, and removes those that this leaves needless.
 pub fn leave_steps(edit tx: Tx, planner: Planner, job_id: Int) {
+  // What's removed is chosen from the rows as they're read here, which is after the lock.
+  claim before remove_sets(_, _, removed) {
+    any steps.needless(sets, needed) returned chosen {
+      chosen == removed
+        and any Tx.all<StepSet> returned found { found[..] == sets }
+        and any Tx.all<Int> returned found { found[..] == needed }
+    }
+  }
+
   (needs, all_sets) = (access.needs_for(planner), access.step_sets())
   left = tx.execute_all<Int>("delete from {needs} where job_id = {job_id} returning step_set_id")
   sets = tx.all<StepSet>("select * from {all_sets} where id = any({left})")

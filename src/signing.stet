@@ -1,5 +1,6 @@
 // Mechanics and inspectors sign steps and jobs, each in their own name.
 import error
+import sql
 import server/db { Tx }
 import server/http
 import server/verbs { Verbs }
@@ -38,6 +39,10 @@ fn sign_step(edit tx: Tx, signer: Signer, id: Int, step: Step) -> SetView {
 }
 
 fn save_set(edit tx: Tx, signer: Signer, was: StepSet, now: StepSet) {
+  claim before Tx.save<access.StepSets, sql.Everyone, StepSet>(_, _, from, to) {
+    from == was and to == now
+  }
+
   tx.save(access.step_sets_to_sign(signer), was, now)
 }
 
@@ -71,6 +76,8 @@ fn finish_job(signer: Signer, edit tx: Tx, id: Int) -> Job {
 }
 
 fn save_job(edit tx: Tx, signer: Signer, was: Job, now: Job) {
+  claim before Tx.save<access.Jobs, sql.Everyone, Job>(_, _, from, to) { from == was and to == now }
+
   tx.save(access.jobs_to_sign(signer), was, now)
 }
 
