@@ -10,7 +10,7 @@ It needs Postgres 14 or later. Build it with `stet release`, and then:
     export ADMIN_TOKEN=$(openssl rand -hex 16)
     kit/bin/with-database out/main &
 
-That serves http://127.0.0.1:8080 on a development database. In production, set `DATABASE_URL` and run `out/main` by itself, with `HOST`, `PORT` and `HOSTS` (the names that it answers to) as you need. It creates its own tables, and several copies can share a database.
+That serves http://127.0.0.1:8080 on a development database. In production, set `DATABASE_URL` and run `out/main` by itself, with `HOST`, `PORT` and `HOSTS` (the names that it answers to) as you need. It creates its own tables, and several copies can share a database. Each has 16 connections to it, unless you set `SQL_POOL`.
 
 Once it's up, this plans two jobs behind one panel, opens it, and asks what's keeping it open:
 
@@ -32,7 +32,7 @@ Once it's up, this plans two jobs behind one panel, opens it, and asks what's ke
     call $mo POST /step-sets/1/closing        # refused, with jobs_unfinished
 
 ## Routes
-Each takes a bearer token, apart from `GET /healthz`. Anyone who's signed in may read everything.
+Each takes a bearer token, apart from `GET /healthz`, which doesn't ask the database. Anyone who's signed in may read everything.
 
 | Who | Route | What it does |
 |-|-|-|
@@ -55,7 +55,7 @@ Each takes a bearer token, apart from `GET /healthz`. Anyone who's signed in may
 
 - A panel, an aircraft or a template's code is 1 to 40 capital letters, digits and hyphens. A template has up to 200 panels. A title has up to 200 characters, and a person's name up to 100.
 - A list has up to 100 `items`. Pass its `next` as `?after=` to get the rest.
-- A write that's repeated with the same `Idempotency-Key` header is done once, apart from replacing a token.
+- A write that's repeated with the same `Idempotency-Key` header within a day is done once, apart from replacing a token.
 - A refusal is a 409 with an `error` and a `code`: `already_signed`, `out_of_order`, `panel_held`, `jobs_unfinished`, `own_work`, `panel_not_open`, `wrong_status`, `same_visit`, `other_aircraft` or `name_taken`.
 
 ## What's proved, checked and tested
@@ -66,7 +66,8 @@ Each takes a bearer token, apart from `GET /healthz`. Anyone who's signed in may
 - A job is signed only while it's planned and each of its panels is open.
 - A signature is in the caller's name. It replaces no other, and changes nothing else in its row.
 - A finished or a canceled job is never changed, and an opened set is never removed, so it keeps its closing.
-- Only a planner adds or replans jobs, only a mechanic or an inspector signs, and only an inspector inspects.
+- Only a planner writes templates, visits or the plan, only a mechanic or an inspector signs, and only an inspector inspects. The role is looked up by the caller's account and token, after taking that account's lock.
+- Nothing is written except by the functions that src/main.stet lists.
 
 A server that refused everything would keep those. So it's also **proved of the decisions** in src/steps.stet, src/job_status.stet and `signing.sign_job` that:
 - If a set's earlier steps were signed in order, no step can be skipped, and its next is refused only for the reasons above.
@@ -74,7 +75,7 @@ A server that refused everything would keep those. So it's also **proved of the 
 - Of the sets that a job has left, exactly the unopened ones that no job needs are chosen for removal.
 - The set that's chosen for a new job is an unclosed one for its own panel, whenever there is one.
 
-**The proofs stop at the SQL.** They know which function was called with which values, and not which rows its statement reads, writes or locks. So it's only tested that a query finds all of a set's jobs, a job's sets or an account's role, and that the lock makes others wait. They take it that sign-in found the right account, and that a job, a set or a visit never changes aircraft, which the database checks. They don't cover the replies, or that a job's chosen sets are the ones that are saved for it.
+**The proofs stop at the SQL.** They know which function was called with which values, and not which rows its statement reads, writes or locks. So it's only tested that a query finds all of a set's jobs, a job's sets or an account's role, that each function which writes keeps to its own rows, and that the locks make others wait. They take it that sign-in found the right account, and that a job, a set or a visit never changes aircraft, which the database checks. They don't cover the replies, or that a job's chosen sets are the ones that are saved for it.
 
 **Checked by the database at every commit** (src/database.stet), whichever route or program writes:
 - Signed steps, signed jobs and canceled jobs aren't deleted or changed. A closing is in the same row as its opening.
@@ -84,7 +85,7 @@ A server that refused everything would keep those. So it's also **proved of the 
 - A set's steps are signed in order, and a job only while its panels are open. An aircraft's panel has one uninspected opening at a time.
 - A job keeps its panels, and no job, set or visit changes aircraft.
 
-**Only tested,** besides the SQL: who may call the other routes, the answers to reads, a signature's time, retries, and that tokens stay secret.
+**Only tested,** besides the SQL: who may call the other routes, that the admin waits for an account's writes, the answers to reads, a signature's time, retries, and that tokens stay secret.
 
 | Test | What it does |
 |-|-|
