@@ -78,6 +78,8 @@ fn wrong_role() -> error.Error { error.forbidden("Your role doesn't allow that."
 
 // It's none if that's no longer the account's token.
 fn current_role(edit tx: Tx, account: Int, token_hash: [u8; 32]) -> Role? {
+  claim if succeeds { Tx.one<Role> returned result }
+
   tx.one<Role>("select role from {accounts()} where id = {account} and token_hash = {token_hash}")
 }
 
