@@ -1,30 +1,27 @@
 # Notes
 
 ## Open questions
-SPEC.md is silent on these. Each has the answer that the program gives today.
+The ticket on rejections leaves these open. Each has the answer that the program gives today.
 
-- **Does the inspection come before the closing or after it?** After, in the order that SPEC.md lists the steps. Every set has all three steps. There's no "OK to close" step.
-- **What counts as an inspector's own work?** The set's opening, its closing, and any job that was signed behind that opening. That's the strictest reading, so a hangar's only inspector shouldn't sign work.
-- **A panel is closed but not yet inspected, and a new job needs it. Is that inspection needless?** No. Every closing is inspected, and the fresh opening waits until it has been.
-- **Does a deferred or moved job count as unfinished?** Not in the visit that it has left. It no longer keeps that visit's panels open, and it gets steps again when it's resumed or arrives in another visit.
-- **Can two visits of one aircraft work behind the same panel at once?** No. Each has its own steps, and the second opening waits until the first set has been inspected. If two visits wait for each other's panels, a planner moves or defers one of the jobs.
-- **Does another visit's unfinished job keep a panel from being closed?** No, it gets an opening of its own. Otherwise a job in next year's visit would keep the panel open until then.
-- **Is the admin trusted not to sign for others?** Yes. The admin is shown each token, so could open and close a panel as one person and inspect it as another. The alternative is that people set their own secret, or sign in through another service.
-- **Who makes sure that a person has just one account?** The admin. Someone with two can inspect their own work, and names are compared exactly, so "Mo", "mo" and "Mo " are three people. A name may even be a blank. The alternative is a unique license or staff number on each account.
-- **May one busy aircraft slow the others?** Yes. A write that waits for its aircraft holds one of the server's database connections, and once those run out, other requests wait too. The alternative is to cap each aircraft's queue, and refuse the writes beyond it.
+- **May someone whose job had to be redone inspect the redo job's other sets?** Yes, if they signed nothing behind those. Earlier work only counts against a rework set, and not against an ordinary set that the redo job gets for another panel or in another visit.
+- **Does a repeated id count toward a rejection's 100?** Yes, as a repeated panel does toward a template's 200. A list of 101 gets 400, whatever is in it.
 
 ## Rules that must always hold
 1. A panel that has been opened always has a closing task, even if every job behind it is canceled.
 2. A panel can't be signed closed while a job needing it is unfinished.
 3. A signed step, or a signed job, is never deleted or changed.
-4. Nobody inspects their own work.
-5. Every planned job has steps for each of its panels. A visit's jobs share one set for a panel, and an unsigned set that no job needs is removed.
+4. Nobody passes or rejects their own work, including work from before a rejection.
+5. Every planned job has steps for each of its panels. A visit's jobs share one set for a panel, and an unsigned set that no job needs is removed, unless it's a rework set.
 6. Work is signed in the order that it can be done: the opening, the jobs, the closing, and then the inspection.
-7. Only planners plan, only mechanics and inspectors sign work, and only inspectors inspect.
+7. Only planners plan, only mechanics and inspectors sign work, and only inspectors pass or reject it. The only work that an inspector adds is a rejection's rework set, and its redo jobs with their steps.
 8. A signed job stays behind the sets that it was signed behind, since rule 4 goes by those.
 9. A job keeps its panels, and no job, set or visit changes aircraft.
 10. A token is shown once, to the admin, and is never stored or logged.
 11. Once the admin is told that a token or a role has been taken away, nothing more is saved by it.
+12. A rejected panel has rework left to sign until an inspection passes it, whatever happens to its jobs.
+13. A rejection is never changed or deleted, and stays open until its panel has passed and its redo jobs are finished.
+14. A redo job is never canceled, and a job has at most one unfinished redo job.
+15. An opening, closing, inspection or finish whose body is neither empty nor `{}` signs nothing.
 
 ## Other rules
 - Canceling a job is final. To get the work back, copy its template again.
@@ -37,3 +34,19 @@ SPEC.md is silent on these. Each has the answer that the program gives today.
 - Accounts, templates, visits and jobs are never deleted, and two accounts can't have the same name.
 - Changing someone's role or token waits for their writes that are under way, which go first. If that wait runs out of time, the admin gets an error and has to try again. A read that has begun may still be answered.
 - The admin has no account, and the admin's token can neither plan nor sign.
+- A signature's `{}` may have JSON's white space in or around it, and any content type. A body of white space alone gets 400.
+- A rejection's reason is kept as it was sent. Zero-width spaces count as white space, and a reason with a NUL gets 400.
+- A rejection gets an inspection's refusals before `not_behind`. A `jobs` of null lists none.
+- A job whose redo job is finished gets a new one if it's listed again, and a finished redo job can be listed itself. Canceling a finished one gets `wrong_status`, like any finished job.
+- A cleared rejection stays cleared, even if its panel is rejected again or its redo job has to be redone.
+
+### Settled by the owner
+- The inspection comes after the closing. Every set has all three steps, and there's no "OK to close" step.
+- An inspector's own work is the set's opening, its closing and any job that was signed behind it. For a rework set, it's also those of every rejected set that led to it. Rejecting isn't work.
+- Every closing is inspected, even if a new job needs the panel. The fresh opening waits until it has been passed or rejected.
+- A deferred or moved job isn't unfinished in the visit that it has left. It keeps none of its panels open, and gets steps again when it's resumed or arrives in another visit. A redo job keeps its rejections open wherever it is.
+- Two visits of one aircraft can't work behind the same panel at once. The second opening waits until an inspection has passed the panel. If two visits wait for each other's panels, a planner moves or defers one of the jobs.
+- Another visit's unfinished job doesn't keep a panel from being closed. It gets an opening of its own.
+- The admin is shown each token, and is trusted not to sign for others.
+- The admin makes sure that a person has just one account. Names are compared exactly, so "Mo", "mo" and "Mo " are three people, and a name may be a blank.
+- One busy aircraft may slow the others. A write that waits for its aircraft holds a database connection, and once those run out, other requests wait too.
