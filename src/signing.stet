@@ -16,15 +16,26 @@ pub fn add_routes(edit router: http.Router<Login>) {
   router.change("POST /step-sets/:id/inspection", sign_inspection)
 }
 
-fn sign_opening(signer: Signer, edit tx: Tx, id: Int) -> SetView {
+// Fails with 400 unless the body is empty or {}. Whoever sends {"result": "failed"} doesn't mean to
+// sign the work as good.
+fn check_says_nothing(body: http.Body) {
+  if body.bytes.is_empty() { return }
+  if body.bytes.trim().strip_prefix(`{`) is some(rest) and rest.trim() == `}`.bytes { return }
+  fail error.bad_request("A signature's body has to be empty or \{}.")
+}
+
+fn sign_opening(signer: Signer, edit tx: Tx, id: Int, body: http.Body) -> SetView {
+  check_says_nothing(body)
   sign_step(edit tx, signer, id, :opening)
 }
 
-fn sign_closing(signer: Signer, edit tx: Tx, id: Int) -> SetView {
+fn sign_closing(signer: Signer, edit tx: Tx, id: Int, body: http.Body) -> SetView {
+  check_says_nothing(body)
   sign_step(edit tx, signer, id, :closing)
 }
 
-fn sign_inspection(inspector: Inspector, edit tx: Tx, id: Int) -> SetView {
+fn sign_inspection(inspector: Inspector, edit tx: Tx, id: Int, body: http.Body) -> SetView {
+  check_says_nothing(body)
   sign_step(edit tx, inspector.signer, id, :inspection)
 }
 
@@ -67,7 +78,8 @@ fn explain(refusal: Refusal) -> error.Error {
   }
 }
 
-fn finish_job(signer: Signer, edit tx: Tx, id: Int) -> Job {
+fn finish_job(signer: Signer, edit tx: Tx, id: Int, body: http.Body) -> Job {
+  check_says_nothing(body)
   job = jobs.lock(edit tx, id)
   sets = step_sets.of_job(edit tx, id)
   finished = sign_job(job, sets, Signature { by: signer.id, at: Clock.now() })

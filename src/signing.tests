@@ -85,3 +85,39 @@ test "nobody inspects their own opening, job or closing, even after a promotion"
     expect hangar.sign(hangar.ida, "A", "inspection").status() == 200
   })
 }
+
+test "a signature whose body says anything gets 400, and signs nothing" {
+  nothing: Str = each("", `{}`, " \{ }\n")
+  with_hangar(hangar => {
+    Hangar { mo, ida, .. } = hangar
+    _ = hangar.add_job(["A"])
+    for (signer, path) in [
+      (mo, "/step-sets/1/opening"),
+      (mo, "/jobs/1/finish"),
+      (mo, "/step-sets/1/closing"),
+      (ida, "/step-sets/1/inspection"),
+    ] {
+      before = scene.stored_values()
+      for body in [
+        `{"result":"failed"}`,
+        `{"a":null}`,
+        `{}{}`,
+        `{`,
+        "[]",
+        "null",
+        `""`,
+        "no",
+        " ",
+      ] {
+        expect signer.post(path, body).status() == 400
+      }
+
+      expect signer.post(path, "result=failed", :form).status() == 400
+      expect signer.post(path, "failed", :text).status() == 400
+      expect scene.stored_values() == before
+
+      // `curl -d` calls its body a form.
+      expect signer.post(path, nothing, :form).status() == 200
+    }
+  })
+}
