@@ -11,4 +11,6 @@ limits src/main.stet
 
   // Steps are added and removed in one place, and signed in one other.
   only src/planning may use src/access.step_sets_for, src/access.needs_for
+  only src/planning may use src/access.step_sets_to_add, src/access.needs_to_add
+  only src/planning may use src/access.step_sets_to_rework
   only src/signing may use src/access.step_sets_to_sign, src/access.jobs_to_sign

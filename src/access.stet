@@ -124,6 +124,13 @@ pub Inspector is verbs.Caller<Login> {
   }
 }
 
+// Someone who may add work to a visit, but not take any away. src/main.stet claims that an
+// inspector only does so in a rejection.
+pub check Assigner { pub readonly id: Int }
+
+pub fn Planner.assigner(self) -> Assigner { Assigner { id: @id } }
+pub fn Inspector.assigner(self) -> Assigner { Assigner { id: @signer.id } }
+
 // ## Tables
 
 pub type Accounts {}
@@ -212,6 +219,8 @@ pub StepSets is row_ids.Table {
 
 pub fn step_sets() -> sql.Rows<StepSets> { StepSets.rows().read_only() }
 pub fn step_sets_for(_: Planner) -> sql.Writable<StepSets, sql.Everyone> { StepSets.rows() }
+pub fn step_sets_to_add(_: Assigner) -> sql.Writable<StepSets, sql.Everyone> { StepSets.rows() }
+pub fn step_sets_to_rework(_: Inspector) -> sql.Writable<StepSets, sql.Everyone> { StepSets.rows() }
 pub fn step_sets_to_sign(_: Signer) -> sql.Writable<StepSets, sql.Everyone> { StepSets.rows() }
 
 pub type Needs {}
@@ -219,3 +228,4 @@ Needs is tables.Shared { name = "need" }
 
 pub fn needs() -> sql.Rows<Needs> { Needs.rows().read_only() }
 pub fn needs_for(_: Planner) -> sql.Writable<Needs, sql.Everyone> { Needs.rows() }
+pub fn needs_to_add(_: Assigner) -> sql.Writable<Needs, sql.Everyone> { Needs.rows() }

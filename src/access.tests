@@ -36,6 +36,9 @@ fn set_up_aircraft(name: Str) -> Customer {
   _ = hangar.sign(ida, "A", "inspection")
   expect hangar.plan() == "A done, B inspection, C closing, D closing, E opening"
 
+  _ = hangar.do_job(["F"])
+  expect scene.reject(ida, hangar.latest_set("F")).status() == 200
+
   _ = (mo.get("/aircraft/{aircraft}/panels/D"), mo.get("/templates/JOB"))
   _ = scene.put_template(pat, "OTHER", [])
   visit = "/visits/{hangar.visit}"
@@ -58,6 +61,7 @@ fn set_up_aircraft(name: Str) -> Customer {
       ([pat], "select * from step_set where opened_by is not null"),
       ([pat], "select * from job where status = 'finished'"),
       ([mo], "select * from step_set where inspected_by is not null"),
+      ([pat, mo, ida], "select * from step_set where panel = 'F' and reason is not null"),
       ([mo, ida], "select * from need"),
     ],
   }

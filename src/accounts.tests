@@ -77,6 +77,7 @@ test "nobody else can tell anything about a person's token" {
       job = hangar.add_job(["A", "B"])
       _ = (scene.sign(ann, 1, "opening"), hangar.add_job(["B"]), hangar.replan(job, "defer"))
       expect scene.sign(ann, 1, "closing").status() == 200
+      _ = hangar.do_job(["C"])
 
       outsiders = [pat, ida, anonymous()]
       _ = worlds.secretly(owner: ann, outsiders, () => admin().delete("/accounts/1/token"))
@@ -85,6 +86,7 @@ test "nobody else can tell anything about a person's token" {
       // The test can't make up a signature's body, so it's shown these too.
       expect outsiders.map(other => scene.sign(other, 2, "opening").status()) == [403, 200, 401]
       expect outsiders.map(other => scene.finish(other, 2).status()) == [403, 200, 401]
+      expect outsiders.map(other => scene.reject(other, 3).status()) == [403, 200, 401]
     },
   )
 }

@@ -220,5 +220,49 @@ pub Migrations is db.Schema {
         """,
     ),
     db_rules.drop("job_is_finished_behind_open_panels"),
+    // An older build would show a rejected set as if it had passed, so it must not start.
+    db.step(
+      "add_rework",
+      """
+        alter table step_set
+          add column reason text,
+          add column rework_of bigint,
+          add constraint rejection_is_signed check (reason is null or inspected_by is not null),
+          add constraint rework_comes_later check (rework_of < id),
+          add constraint rework_is_of_its_own_panel
+            foreign key (visit_id, panel, rework_of) references step_set (visit_id, panel, id);
+        create unique index one_rework_set on step_set (rework_of) where rework_of is not null
+        """,
+    ).block_rollback(),
+    db_rules.always(
+      "just_rejected_sets_have_rework",
+      "step_set",
+      """
+        (reason is not null)
+          = exists (select 1 from step_set rework where rework.rework_of = step_set.id)
+        """,
+    ),
+    db_rules.on_update(
+      "result_is_final",
+      "step_set",
+      "old.inspected_by is null or new.reason is not distinct from old.reason",
+    ),
+    db_rules.on_update(
+      "rework_is_fresh_and_final",
+      "step_set",
+      """
+        new.rework_of is not distinct from old.rework_of
+        or (old.rework_of is null and old.opened_by is null)
+        """,
+    ),
+    db_rules.always(
+      "unopened_set_is_needed_or_rework",
+      "step_set",
+      """
+        opened_by is not null or rework_of is not null
+        or exists (select 1 from need where need.step_set_id = step_set.id)
+        """,
+    ),
+    db_rules.drop("unopened_set_is_needed"),
   ]
 }

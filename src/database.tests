@@ -155,3 +155,39 @@ test "a canceled job stays canceled, and a job keeps its panels and its aircraft
     ])
   })
 }
+
+test "a rejected set stays rejected, and keeps its rework" {
+  with_hangar(hangar => {
+    _ = hangar.do_job(["A", "B", "C"])
+    _ = (scene.reject(hangar.ida, 1), scene.sign(hangar.ida, 2, "inspection"))
+    expect hangar.plan() == "A rejected, A rework opening, B done, C inspection"
+
+    expect_refused("result_is_final", ["update step_set set reason = 'Other' where id = 1"])
+    expect_refused("result_is_final", [
+      "update step_set set reason = null where id = 1",
+      "delete from step_set where id = 4",
+    ])
+    expect_refused("result_is_final", [
+      "update step_set set reason = 'Loose' where id = 2",
+      "insert into step_set (visit_id, aircraft, panel, rework_of) values (1, 'G-ABCD', 'B', 2)",
+    ])
+    expect_refused("rejection_is_signed", ["update step_set set reason = 'Loose' where id = 3"])
+
+    expect_refused("just_rejected_sets_have_rework", ["delete from step_set where id = 4"])
+    expect_refused("just_rejected_sets_have_rework", [
+      "update step_set set inspected_by = 3, inspected_at = now(), reason = 'Loose' where id = 3",
+    ])
+    expect_refused("just_rejected_sets_have_rework", [
+      "insert into step_set (visit_id, aircraft, panel, rework_of) values (1, 'G-ABCD', 'B', 2)",
+    ])
+    expect_refused("rework_is_of_its_own_panel", ["update step_set set rework_of = 2 where id = 4"])
+    expect_refused("rework_comes_later", ["update step_set set rework_of = 4 where id = 4"])
+
+    hangar.open_and_close(4)
+    _ = scene.sign(hangar.ida, 4, "inspection")
+    expect_refused("rework_is_fresh_and_final", [
+      "update step_set set rework_of = null where id = 4",
+      "insert into step_set (visit_id, aircraft, panel, rework_of) values (1, 'G-ABCD', 'A', 1)",
+    ])
+  })
+}

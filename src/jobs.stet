@@ -71,7 +71,7 @@ data NewJob is Json { template: Code }
 fn add_job(planner: Planner, edit tx: Tx, visit_id: Int, new: NewJob) -> Created<Job> {
   visit = visits.lock(edit tx, visit_id)
   job = insert(edit tx, planner, visit, templates.find(edit tx, new.template))
-  planning.join_steps(edit tx, planner, visit, job.id.value, job.panels)
+  planning.join_steps(edit tx, planner.assigner(), visit, job.id.value, job.panels)
   Created(job)
 }
 
@@ -133,7 +133,10 @@ fn replan(edit tx: Tx, planner: Planner, id: Int, action: Action, moves_to: Int?
 
   planning.leave_steps(edit tx, planner, id)
   save(edit tx, planner, job, changed)
-  if status == :planned { planning.join_steps(edit tx, planner, visit, id, job.panels) }
+  if status == :planned {
+    planning.join_steps(edit tx, planner.assigner(), visit, id, job.panels)
+  }
+
   changed
 }
 

@@ -116,6 +116,13 @@ fn writes() -> List<Write> {
     Write { role: :mechanic, method: "POST", route: "/jobs/:id/finish", id: "2" },
     Write { role: :mechanic, method: "POST", route: "/step-sets/:id/closing", id: "3" },
     Write { role: :inspector, method: "POST", route: "/step-sets/:id/inspection", id: "4" },
+    Write {
+      role: :inspector,
+      method: "POST",
+      route: "/step-sets/:id/rejection",
+      id: "4",
+      body: `{"reason":"Loose"}`,
+    },
   ]
 }
 

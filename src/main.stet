@@ -11,6 +11,7 @@ import ./access { Login }
 import ./accounts
 import ./database
 import ./panels
+import ./rejections
 import ./signing
 import ./step_sets
 import ./planning
@@ -25,7 +26,10 @@ import ./templates
 claim before access.jobs_for(_) inside db.change { access.lock_aircraft returned _ }
 claim before access.jobs_to_sign(_) inside db.change { access.lock_aircraft returned _ }
 claim before access.needs_for(_) inside db.change { access.lock_aircraft returned _ }
+claim before access.needs_to_add(_) inside db.change { access.lock_aircraft returned _ }
 claim before access.step_sets_for(_) inside db.change { access.lock_aircraft returned _ }
+claim before access.step_sets_to_add(_) inside db.change { access.lock_aircraft returned _ }
+claim before access.step_sets_to_rework(_) inside db.change { access.lock_aircraft returned _ }
 claim before access.step_sets_to_sign(_) inside db.change { access.lock_aircraft returned _ }
 
 // Only these functions write at all, so a new route can't find its own way to a table.
@@ -38,6 +42,7 @@ claim never uses Db.write except [
   visits.add_visit,
   jobs.insert,
   jobs.save,
+  planning.add_rework,
   planning.join_steps,
   planning.leave_steps,
   signing.save_job,
@@ -48,9 +53,13 @@ claim never uses Db.write except [
 claim never uses access.jobs_for except [jobs.insert, jobs.save]
 claim never uses access.jobs_to_sign except [signing.save_job]
 claim never uses access.step_sets_to_sign except [signing.save_set]
-claim never uses access.step_sets_for except [planning.add_set, planning.remove_sets]
-claim never uses access.needs_for except [planning.join_steps, planning.leave_steps]
-claim never uses planning.add_set except [planning.join_steps]
+claim never uses access.step_sets_to_add except [planning.add_set]
+claim never uses access.step_sets_to_rework except [planning.save_rework]
+claim never uses access.step_sets_for except [planning.remove_sets]
+claim never uses access.needs_to_add except [planning.join_steps]
+claim never uses access.needs_for except [planning.leave_steps]
+claim never uses planning.add_set except [planning.join_steps, planning.add_rework]
+claim never uses planning.save_rework except [planning.add_rework]
 claim never uses planning.remove_sets except [planning.leave_steps]
 
 // What's changed is what was locked. Each `lock` claims that it takes the lock of the row's own
@@ -129,9 +138,9 @@ claim before jobs.save(_, _, was, now) inside db.change {
     and now == jobs.Job { ..was, status: now.status, visit_id: now.visit_id }
 }
 
-// An opened panel's steps are never removed, so it keeps its closing.
+// An opened panel's steps are never removed, so it keeps its closing. Nor is a rework set.
 claim before planning.remove_sets(_, _, sets) inside db.change {
-  every set in sets { set.opened_by is none }
+  every set in sets { set.opened_by is none and set.rework_of is none }
 }
 
 // ## Roles
@@ -147,6 +156,21 @@ claim before access.jobs_to_sign(by) inside db.change { has_role(by.id, [:mechan
 claim before signing.save_set(_, by, was, now) inside db.change {
   has_role(by.id, [:inspector])
     or (has_role(by.id, [:mechanic, :inspector]) and now.inspected_by == was.inspected_by)
+}
+
+// An inspector only adds work in a rejection.
+claim before access.needs_to_add(by) inside db.change { may_add_work(by.id) }
+claim before access.step_sets_to_add(by) inside db.change { may_add_work(by.id) }
+claim before access.step_sets_to_rework(by) inside db.change { is_rejecting(by.signer.id) }
+
+spec fn may_add_work(account: Int) -> Bool {
+  has_role(account, [:planner]) or is_rejecting(account)
+}
+
+spec fn is_rejecting(account: Int) -> Bool {
+  has_role(account, [:inspector]) and any signing.save_set(_, by, _, now) returned _ {
+    by.id == account and now.reason is not none
+  }
 }
 
 // An account that exists is only changed under its lock, so never during one of its own writes.
@@ -168,6 +192,7 @@ fn add_routes(edit router: http.Router<Login>) {
   jobs.add_routes(edit router)
   step_sets.add_routes(edit router)
   signing.add_routes(edit router)
+  rejections.add_routes(edit router)
   panels.add_routes(edit router)
   router.health("/healthz", () => true)
 }

@@ -2,32 +2,47 @@
 // its panels, which names the set of steps that it relies on.
 import server/db { Tx }
 import server/row
-import ./access { Planner }
+import ./access { Assigner, Inspector, Planner }
 import ./steps { StepSet }
 import ./visits { Visit }
 
 // Has a job share the visit's steps for each of its panels, and adds those that are missing.
-pub fn join_steps(edit tx: Tx, planner: Planner, visit: Visit, job_id: Int, panels: [Text]) {
+pub fn join_steps(edit tx: Tx, by: Assigner, visit: Visit, job_id: Int, panels: [Text]) {
   // A set is only added to the job's own visit, and for one of its panels.
   claim before add_set(_, _, home, panel) { home == visit and panels.has(panel) }
 
-  sets = tx.all<StepSet>("""
-    select * from {access.step_sets()}
-    where visit_id = {visit.id} and panel = any({panels}) and inspected_by is null
-    """)
-
+  sets = uninspected(edit tx, visit, panels)
   for panel in panels {
-    set = steps.set_to_join(sets, panel) else add_set(edit tx, planner, visit, panel)
+    set = steps.set_to_join(sets, panel) else add_set(edit tx, by, visit, panel)
     tx.execute("""
-      insert into {access.needs_for(planner)} (job_id, visit_id, panel, step_set_id)
+      insert into {access.needs_to_add(by)} (job_id, visit_id, panel, step_set_id)
       values ({job_id}, {visit.id}, {panel}, {set.id})
       """)
   }
 }
 
-fn add_set(edit tx: Tx, planner: Planner, visit: Visit, panel: Str) -> StepSet {
+// Gives a rejected panel its rework set, which is the one that a new job behind it would get.
+pub fn add_rework(edit tx: Tx, inspector: Inspector, visit: Visit, rejected: StepSet) {
+  sets = uninspected(edit tx, visit, [rejected.panel])
+  set = steps.set_to_join(sets, rejected.panel)
+    else add_set(edit tx, inspector.assigner(), visit, rejected.panel)
+  save_rework(edit tx, inspector, set, rejected)
+}
+
+fn save_rework(edit tx: Tx, inspector: Inspector, set: StepSet, rejected: StepSet) {
+  tx.save(access.step_sets_to_rework(inspector), set, StepSet { ..set, rework_of: rejected.id })
+}
+
+fn uninspected(edit tx: Tx, visit: Visit, panels: [Text]) -> List<StepSet> {
+  tx.all<StepSet>("""
+    select * from {access.step_sets()}
+    where visit_id = {visit.id} and panel = any({panels}) and inspected_by is null
+    """)
+}
+
+fn add_set(edit tx: Tx, by: Assigner, visit: Visit, panel: Str) -> StepSet {
   row.required(tx.execute_one<StepSet>("""
-    insert into {access.step_sets_for(planner)} (visit_id, aircraft, panel)
+    insert into {access.step_sets_to_add(by)} (visit_id, aircraft, panel)
     values ({visit.id}, {visit.aircraft}, {panel}) returning *
     """))
 }

@@ -53,6 +53,9 @@ pub fn with_hangar(scene: fn(Hangar)) {
   })
 }
 
+// The same people, at a new visit of the same aircraft.
+pub fn Hangar.next_visit(self) -> Hangar { Hangar { ..self, visit: add_visit(@pat) } }
+
 // Adds a job that needs these panels, and returns its id.
 pub fn Hangar.add_job(self, panels: [Str]) -> Int {
   expect put_template(@pat, "JOB", panels).status() == 200
@@ -68,8 +71,12 @@ pub fn Hangar.move(self, job: Int, visit: Int) -> Reply {
 
 // Signs a step of the visit's latest set for this panel.
 pub fn Hangar.sign(self, signer: TestClient, panel: Str, step: Str) -> Reply {
+  sign(signer, @latest_set(panel), step)
+}
+
+pub fn Hangar.latest_set(self, panel: Str) -> Int {
   sets = @mo.get("/visits/{@visit}/step-sets?panel={panel}")
-  sign(signer, sets.int_at("items.{sets.int_at("items.size") - 1}.id"), step)
+  sets.int_at("items.{sets.int_at("items.size") - 1}.id")
 }
 
 pub fn sign(signer: TestClient, set: Int, step: Str) -> Reply {
@@ -78,12 +85,37 @@ pub fn sign(signer: TestClient, set: Int, step: Str) -> Reply {
 
 pub fn finish(signer: TestClient, job: Int) -> Reply { signer.post("/jobs/{job}/finish", "") }
 
-// Each of the visit's sets, as its panel and its next step.
+pub fn reject(inspector: TestClient, set: Int, reason: Str = "Two fasteners missing") -> Reply {
+  inspector.post("/step-sets/{set}/rejection", json.object().put("reason", reason).finish())
+}
+
+// Adds a job, and has the mechanic open its panels, finish it and close them. Returns its id.
+pub fn Hangar.do_job(self, panels: [Str]) -> Int {
+  job = @add_job(panels)
+  for panel in panels { expect @sign(@mo, panel, "opening").status() == 200 }
+  expect finish(@mo, job).status() == 200
+  for panel in panels { expect @sign(@mo, panel, "closing").status() == 200 }
+  job
+}
+
+pub fn Hangar.open_and_close(self, set: Int) {
+  for step in ["opening", "closing"] { expect sign(@mo, set, step).status() == 200 }
+}
+
+// The visit's jobs, openings, closings and inspections.
+pub fn Hangar.work_left(self) -> List<Int> {
+  visit = @mo.get("/visits/{@visit}")
+  ["jobs", "openings", "closings", "inspections"].map(kind => visit.int_at("work_left.{kind}"))
+}
+
+// Each of the visit's sets, as its panel, whether it's rework, and its next step or its end.
 pub fn Hangar.plan(self) -> Text {
   page = json.parse(@mo.get("/visits/{@visit}/step-sets").body)
   var sets = List<Text>()
   for set in page.at("items").items() {
-    sets.push("{set.at("panel").text()} {set.at("next_step").opt_text() else "done"}")
+    kind = if set.at("rework_of").opt_int() is none { "" } else { " rework" }
+    end: Text = if set.at("result").opt_text() == "rejected" { "rejected" } else { "done" }
+    sets.push("{set.at("panel").text()}{kind} {set.at("next_step").opt_text() else end}")
   }
 
   sets.join(", ")

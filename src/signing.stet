@@ -7,7 +7,7 @@ import server/verbs { Verbs }
 import ./access { Inspector, Login, Signer }
 import ./jobs { Job }
 import ./step_sets { SetView }
-import ./steps { JobGroup, Refusal, Signature, Step, StepSet }
+import ./steps { JobGroup, Refusal, SignOff, Signature, StepSet }
 
 pub fn add_routes(edit router: http.Router<Login>) {
   router.change("POST /step-sets/:id/opening", sign_opening)
@@ -26,27 +26,28 @@ fn check_says_nothing(body: http.Body) {
 
 fn sign_opening(signer: Signer, edit tx: Tx, id: Int, body: http.Body) -> SetView {
   check_says_nothing(body)
-  sign_step(edit tx, signer, id, :opening)
+  step_sets.view(sign_step(edit tx, signer, id, :opening))
 }
 
 fn sign_closing(signer: Signer, edit tx: Tx, id: Int, body: http.Body) -> SetView {
   check_says_nothing(body)
-  sign_step(edit tx, signer, id, :closing)
+  step_sets.view(sign_step(edit tx, signer, id, :closing))
 }
 
 fn sign_inspection(inspector: Inspector, edit tx: Tx, id: Int, body: http.Body) -> SetView {
   check_says_nothing(body)
-  sign_step(edit tx, inspector.signer, id, :inspection)
+  step_sets.view(sign_step(edit tx, inspector.signer, id, :inspection))
 }
 
-fn sign_step(edit tx: Tx, signer: Signer, id: Int, step: Step) -> SetView {
+// Locks the set's aircraft, and returns the set as it's saved. Fails with 404 or 409.
+pub fn sign_step(edit tx: Tx, signer: Signer, id: Int, sign_off: SignOff) -> StepSet {
   set = step_sets.lock(edit tx, id)
   under_way = step_sets.under_way(edit tx, set.aircraft, set.panel)
   facts = steps.facts_from(under_way, jobs_behind(edit tx, id))
   signature = Signature { by: signer.id, at: Clock.now() }
-  signed = steps.sign(set, step, signature, facts) catch refusal { fail explain(refusal) }
+  signed = steps.sign(set, sign_off, signature, facts) catch refusal { fail explain(refusal) }
   save_set(edit tx, signer, set, signed)
-  step_sets.view(signed)
+  signed
 }
 
 fn save_set(edit tx: Tx, signer: Signer, was: StepSet, now: StepSet) {

@@ -9,7 +9,7 @@ import server/row_ids { Id }
 import server/verbs { Verbs }
 import ./access { Login, StepSets }
 import ./names { Code }
-import ./steps { Step, StepSet }
+import ./steps { Step, StepSet, Verdict }
 import ./visits
 
 pub fn add_routes(edit router: http.Router<Login>) {
@@ -25,6 +25,9 @@ pub data SetView {
   panel: Text,
   next_step: Step?,
   steps: List<StepView>,
+  result: Verdict?,
+  reason: Text?,
+  rework_of: Int?,
 }
 
 pub SetView is Json { writes_null = true }
@@ -39,6 +42,9 @@ pub fn view(set: StepSet) -> SetView {
       (signed_by, signed_at) = set.signed(step)
       StepView { step, signed_by, signed_at }
     }),
+    result: set.verdict(),
+    reason: set.reason,
+    rework_of: set.rework_of,
   }
 }
 

@@ -7,6 +7,20 @@ import ./job_status { Status }
 pub type Step = opening | closing | inspection
 pub Step is Json
 
+// What a signature says. A rejection takes the inspection's place, and has its reason.
+pub type SignOff = opening | closing | inspection | rejection(Text)
+
+pub fn SignOff.step(self) -> Step {
+  match self {
+    :opening => :opening
+    :closing => :closing
+    :inspection | :rejection(_) => :inspection
+  }
+}
+
+pub type Verdict = passed | rejected
+pub Verdict is Json
+
 pub data Signature { by: Int, at: Moment }
 
 // The steps for having a panel off once, which all of a visit's jobs behind it share. The three are
@@ -22,6 +36,10 @@ pub data StepSet {
   closed_at: Moment? = none,
   inspected_by: Int? = none,
   inspected_at: Moment? = none,
+  // Why its inspector rejected it. An inspection with no reason is a pass.
+  reason: Text? = none,
+  // The rejected set that this one puts right.
+  rework_of: Int? = none,
 }
 
 pub StepSet is Row
@@ -49,6 +67,11 @@ pub fn StepSet.is_open(self) -> Bool {
   @next_step() == :closing
 }
 
+pub fn StepSet.verdict(self) -> Verdict? {
+  if @inspected_by is none { return none }
+  if @reason is none { :passed } else { :rejected }
+}
+
 // ## Planning
 
 // The set that a new job behind `panel` joins. If there's none, the job needs a fresh opening.
@@ -67,15 +90,19 @@ pub fn set_to_join(sets: [StepSet], panel: Str) -> StepSet? {
 // job.
 pub fn needless(sets: [StepSet], needed: [Int]) -> List<StepSet> {
   claim every set in sets {
-    if set.opened_by is none and not needed.has(set.id) { result.has(set) }
+    if set.opened_by is none and set.rework_of is none and not needed.has(set.id) {
+      result.has(set)
+    }
   }
 
-  // An opened panel keeps its closing, and no job loses its steps.
+  // An opened panel keeps its closing, a rejected one keeps its rework, and no job loses its steps.
   claim every set in result {
-    sets.has(set) and set.opened_by is none and not needed.has(set.id)
+    sets.has(set) and set.opened_by is none and set.rework_of is none and not needed.has(set.id)
   }
 
-  sets.filter(set => set.next_step() == :opening and not needed.has(set.id))
+  sets.filter(
+    set => set.next_step() == :opening and set.rework_of is none and not needed.has(set.id)
+  )
 }
 
 // ## Signing
@@ -135,11 +162,11 @@ spec fn is_in_order(set: StepSet) -> Bool {
     and (set.inspected_by is none or set.closed_by is not none)
 }
 
-spec fn is_allowed(set: StepSet, step: Step, signer: Int, facts: Facts) -> Bool {
-  match step {
+spec fn is_allowed(set: StepSet, sign_off: SignOff, signer: Int, facts: Facts) -> Bool {
+  match sign_off {
     :opening => set.opened_by is none and facts.panel_held_by is none
     :closing => set.opened_by is not none and set.closed_by is none and facts.unfinished_jobs == 0
-    :inspection => set.closed_by is not none
+    :inspection | :rejection(_) => set.closed_by is not none
       and set.inspected_by is none
       and set.opened_by != signer
       and set.closed_by != signer
@@ -148,13 +175,19 @@ spec fn is_allowed(set: StepSet, step: Step, signer: Int, facts: Facts) -> Bool 
 }
 
 // Returns the set with one more step signed.
-pub fn sign(set: StepSet, step: Step, signature: Signature, facts: Facts) -> StepSet {
-  claim if is_in_order(set) { succeeds == is_allowed(set, step, signature.by, facts) }
+pub fn sign(set: StepSet, sign_off: SignOff, signature: Signature, facts: Facts) -> StepSet {
+  claim if is_in_order(set) { succeeds == is_allowed(set, sign_off, signature.by, facts) }
   claim if succeeds {
-    result == match step {
+    result == match sign_off {
       :opening => StepSet { ..set, opened_by: signature.by, opened_at: signature.at }
       :closing => StepSet { ..set, closed_by: signature.by, closed_at: signature.at }
       :inspection => StepSet { ..set, inspected_by: signature.by, inspected_at: signature.at }
+      :rejection(reason) => StepSet {
+        ..set,
+        inspected_by: signature.by,
+        inspected_at: signature.at,
+        reason,
+      }
     }
   }
 
@@ -174,16 +207,20 @@ pub fn sign(set: StepSet, step: Step, signature: Signature, facts: Facts) -> Ste
     result.inspected_by == set.inspected_by and result.inspected_at == set.inspected_at
   }
 
+  // A rejection never becomes a pass, or the other way around.
+  claim if succeeds and set.inspected_by is not none { result.reason == set.reason }
+
   // A panel is never closed over unfinished work.
   claim if succeeds and facts.unfinished_jobs > 0 { result.closed_by == set.closed_by }
 
-  // Nobody inspects their own work.
+  // Nobody passes or rejects their own work.
   claim if succeeds and set.inspected_by is none and result.inspected_by is some(inspector) {
     result.opened_by != inspector
       and result.closed_by != inspector
       and not facts.job_signers.has(inspector)
   }
 
+  step = sign_off.step()
   (signer, _) = set.signed(step)
   if signer is not none { fail Refusal.already_signed }
   next = set.next_step() else fail Refusal.already_signed
@@ -204,7 +241,8 @@ pub fn sign(set: StepSet, step: Step, signature: Signature, facts: Facts) -> Ste
         fail Refusal.own_work
       }
 
-      StepSet { ..set, inspected_by: by, inspected_at: at }
+      reason: Text? = if sign_off is :rejection(why) { why } else { none }
+      StepSet { ..set, inspected_by: by, inspected_at: at, reason }
     }
   }
 }
