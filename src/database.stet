@@ -264,5 +264,13 @@ pub Migrations is db.Schema {
         """,
     ),
     db_rules.drop("unopened_set_is_needed"),
+    db.step(
+      "rework_holds_its_panel",
+      """
+        drop index one_opening_under_way;
+        create unique index one_opening_under_way on step_set (aircraft, panel)
+          where (opened_by is not null or rework_of is not null) and inspected_by is null
+        """,
+    ),
   ]
 }

@@ -183,6 +183,11 @@ test "a rejected set stays rejected, and keeps its rework" {
     expect_refused("rework_is_of_its_own_panel", ["update step_set set rework_of = 2 where id = 4"])
     expect_refused("rework_comes_later", ["update step_set set rework_of = 4 where id = 4"])
 
+    _ = hangar.next_visit().add_job(["A"])
+    expect_refused("one_opening_under_way", [
+      "update step_set set opened_by = 2, opened_at = now() where visit_id = 2",
+    ])
+
     hangar.open_and_close(4)
     _ = scene.sign(hangar.ida, 4, "inspection")
     expect_refused("rework_is_fresh_and_final", [

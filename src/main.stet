@@ -110,10 +110,12 @@ claim before signing.save_set(_, signer, was, now) inside db.change {
   }
 }
 
-// No panel is opened unless, since the lock, no earlier opening of it was found to be under way.
+// No panel is opened unless, since the lock, no other set was found to hold it.
 claim before signing.save_set(_, _, was, now) inside db.change {
   now.opened_by == was.opened_by or after step_sets.lock returned _ {
-    step_sets.under_way(_, was.aircraft, was.panel) returned none
+    any step_sets.under_way(_, aircraft, panel) returned holder {
+      aircraft == was.aircraft and panel == was.panel and (holder is none or holder?.id == was.id)
+    }
   }
 }
 

@@ -88,6 +88,48 @@ test "an unopened set becomes the rework set, which stays when its jobs have gon
   })
 }
 
+// Whether panel A is open, the set that's shown for it, and how many jobs keep it open.
+fn panel_a(hangar: Hangar) -> (Bool, Int, Int) {
+  reply = hangar.mo.get("/aircraft/G-ABCD/panels/A")
+  (
+    reply.text_at("is_open") == "true",
+    reply.int_at("step_set.id"),
+    reply.int_at("kept_open_by.items.size"),
+  )
+}
+
+test "a rejected panel is held until an inspection passes it" {
+  with_hangar(hangar => {
+    Hangar { mo, ida, .. } = hangar
+    _ = hangar.do_job(["A"])
+    (again, _) = (hangar.add_job(["A"]), hangar.next_visit().add_job(["A"]))  // Sets 2 and 3
+    _ = scene.reject(ida, 1)
+    expect panel_a(hangar) == (false, 2, 0)
+    expect hangar.replan(again, "cancel").status() == 200
+    expect hangar.plan() == "A rejected, A rework opening"
+
+    for (signer, step) in [(mo, "opening"), (mo, "closing"), (ida, "inspection")] {
+      expect refusal(sign(mo, 3, "opening")) == "panel_held"
+      expect sign(signer, 2, step).status() == 200
+    }
+
+    expect sign(mo, 3, "opening").status() == 200
+  })
+}
+
+test "rework can be rejected in turn, and the panel shows the latest rework set" {
+  with_hangar(hangar => {
+    _ = hangar.do_job(["A"])
+    for set in 1..=3 {
+      expect scene.reject(hangar.ida, set).status() == 200
+      expect panel_a(hangar) == (false, set + 1, 0)
+      hangar.open_and_close(set + 1)
+    }
+
+    expect hangar.work_left() == [0, 0, 0, 1]
+  })
+}
+
 const sets_from_before: Sql = """
   insert into account (name, role) values ('mo', 'mechanic'), ('ivy', 'inspector');
   insert into aircraft values ('G-ABCD');

@@ -43,7 +43,7 @@ fn sign_inspection(inspector: Inspector, edit tx: Tx, id: Int, body: http.Body) 
 pub fn sign_step(edit tx: Tx, signer: Signer, id: Int, sign_off: SignOff) -> StepSet {
   set = step_sets.lock(edit tx, id)
   under_way = step_sets.under_way(edit tx, set.aircraft, set.panel)
-  facts = steps.facts_from(under_way, jobs_behind(edit tx, id))
+  facts = steps.facts_from(set, under_way, jobs_behind(edit tx, id))
   signature = Signature { by: signer.id, at: Clock.now() }
   signed = steps.sign(set, sign_off, signature, facts) catch refusal { fail explain(refusal) }
   save_set(edit tx, signer, set, signed)

@@ -78,12 +78,13 @@ pub fn of_job(edit tx: Tx, job_id: Int) -> List<StepSet> {
     """)
 }
 
-// The set that has opened this panel and hasn't been inspected yet, in any of the aircraft's
-// visits.
+// The set that holds this panel, in any of the aircraft's visits. A set holds it from its opening,
+// or a rework set from the rejection, until its own inspection.
 pub fn under_way(edit tx: Tx, aircraft: Str, panel: Str) -> StepSet? {
   tx.one<StepSet>("""
     select * from {access.step_sets()}
-    where aircraft = {aircraft} and panel = {panel} and opened_by is not null and inspected_by is null
+    where aircraft = {aircraft} and panel = {panel}
+      and (opened_by is not null or rework_of is not null) and inspected_by is null
     """)
 }
 

@@ -120,7 +120,7 @@ pub fn are_all_open(panels: [Text], sets: [StepSet]) -> Bool {
 
 // What a signature depends on, beyond the set itself.
 pub data Facts {
-  // The visit that has opened this panel of the aircraft, and hasn't had it inspected yet.
+  // The visit in which another set holds this panel of the aircraft.
   panel_held_by: Int?,
   unfinished_jobs: Int,
   // Everyone who has signed one of the set's jobs.
@@ -133,9 +133,9 @@ pub type Count = Int where it >= 1
 pub data JobGroup { status: Status, finished_by: Int?, count: Count }
 pub JobGroup is Row
 
-// `under_way` is the set that has the aircraft's panel off, or has yet to be inspected.
-pub fn facts_from(under_way: StepSet?, behind: [JobGroup]) -> Facts {
-  claim (result.panel_held_by is none) == (under_way is none)
+// `under_way` is the set that holds the aircraft's panel, which may be `set` itself.
+pub fn facts_from(set: StepSet, under_way: StepSet?, behind: [JobGroup]) -> Facts {
+  claim (result.panel_held_by is none) == (under_way is none or under_way?.id == set.id)
   claim result.unfinished_jobs >= 0
   claim (result.unfinished_jobs == 0) == every group in behind { group.status != :planned }
   claim every person: Int {
@@ -143,7 +143,7 @@ pub fn facts_from(under_way: StepSet?, behind: [JobGroup]) -> Facts {
   }
 
   Facts {
-    panel_held_by: under_way?.visit_id,
+    panel_held_by: if under_way?.id == set.id { none } else { under_way?.visit_id },
     unfinished_jobs: behind.sum(group => if group.status == :planned { group.count } else { 0 }),
     job_signers: behind.filter_map(group => group.finished_by),
   }

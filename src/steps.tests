@@ -44,8 +44,9 @@ test "the facts count the planned jobs, and list everyone who signed one" {
     JobGroup { status: :finished, finished_by: ida, count: 1 },
   ]
 
-  expect facts_from(none, []) == clear()
-  expect facts_from(opened(), behind)
+  expect facts_from(planned(), none, []) == clear()
+  expect facts_from(planned(), planned(), []) == clear()
+  expect facts_from(StepSet { ..planned(), id: 2 }, opened(), behind)
     == Facts { panel_held_by: 1, unfinished_jobs: 2, job_signers: [mo, ida] }
 }
 
