@@ -272,5 +272,22 @@ pub Migrations is db.Schema {
           where (opened_by is not null or rework_of is not null) and inspected_by is null
         """,
     ),
+    db_rules.on_update(
+      "inspector_did_no_rejected_work",
+      "step_set",
+      """
+        new.rework_of is null or new.inspected_by is null or not exists (
+          with recursive rejected as (
+            select id, rework_of, opened_by, closed_by from step_set where id = new.rework_of
+            union all
+            select earlier.id, earlier.rework_of, earlier.opened_by, earlier.closed_by
+            from step_set earlier join rejected on earlier.id = rejected.rework_of
+          )
+          select 1 from rejected
+          where new.inspected_by in (rejected.opened_by, rejected.closed_by) or exists (
+            select 1 from need join job on job.id = need.job_id
+            where need.step_set_id = rejected.id and job.finished_by = new.inspected_by))
+        """,
+    ),
   ]
 }

@@ -196,3 +196,26 @@ test "a rejected set stays rejected, and keeps its rework" {
     ])
   })
 }
+
+test "rework isn't inspected by someone who worked on a set that led to it" {
+  with_hangar(hangar => {
+    crew = ["ivy", "ian", "iris"].map(name => scene.add_person(name, :inspector))
+    _ = (hangar.add_job(["A"]), scene.sign(crew[0], 1, "opening"), scene.finish(crew[1], 1))
+    _ = scene.sign(crew[2], 1, "closing")
+    for set in 1..=2 {
+      _ = scene.reject(hangar.ida, set)
+      hangar.open_and_close(set + 1)
+    }
+
+    rule = "inspector_did_no_rejected_work"
+    expect_refused(rule, [
+      "update step_set set inspected_by = 4, inspected_at = now() where id = 3",
+    ])
+    expect_refused(rule, [
+      "update step_set set inspected_by = 5, inspected_at = now() where id = 3",
+    ])
+    expect_refused(rule, [
+      "update step_set set inspected_by = 6, inspected_at = now() where id = 3",
+    ])
+  })
+}

@@ -60,10 +60,11 @@ pub fn lock(edit tx: Tx, id: Int) -> Job {
   find(edit tx, id)
 }
 
-// The planned and finished jobs that share a set of steps.
-pub fn relying_on(set_id: Int) -> sql.Rows<Jobs> {
-  access.jobs()
-    .where("id in (select need.job_id from {access.needs()} where need.step_set_id = {set_id})")
+// The planned and finished jobs that are behind any of these sets of steps.
+pub fn relying_on(set_ids: [Int]) -> sql.Rows<Jobs> {
+  access.jobs().where(
+    "id in (select need.job_id from {access.needs()} where need.step_set_id = any({set_ids}))"
+  )
 }
 
 data NewJob is Json { template: Code }

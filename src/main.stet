@@ -83,7 +83,8 @@ claim before planning.join_steps(_, _, visit, id, panels) inside db.change {
 }
 
 // What a signature depends on is read after the lock.
-claim before signing.jobs_behind(_, id) inside db.change { step_sets.lock(_, id) returned _ }
+claim before step_sets.leading_to(_, _) inside db.change { step_sets.lock returned _ }
+claim before signing.jobs_behind(_, id, _) inside db.change { step_sets.lock(_, id) returned _ }
 claim before step_sets.of_job(_, id) inside db.change { jobs.lock(_, id) returned _ }
 
 // ## What's saved
@@ -95,10 +96,10 @@ claim before signing.save_set(_, signer, was, now) inside db.change {
   }
 }
 
-// No panel is closed over an unfinished job, and nobody inspects their own work.
+// No panel is closed over an unfinished job, and nobody passes or rejects their own work.
 claim before signing.save_set(_, signer, was, now) inside db.change {
   any step_sets.lock(_, id) returned set {
-    set == was and any signing.jobs_behind(_, set_id) returned behind {
+    set == was and any signing.jobs_behind(_, set_id, _) returned behind {
       set_id == id
         and (now.closed_by == was.closed_by or every group in behind { group.status != :planned })
         and (now.inspected_by == was.inspected_by
@@ -107,6 +108,19 @@ claim before signing.save_set(_, signer, was, now) inside db.change {
             and now.closed_by != signer.id
             and every group in behind { group.finished_by != signer.id }))
     }
+  }
+}
+
+// That includes the openings, closings and jobs of the rejected sets that led to this one.
+claim before signing.save_set(_, signer, was, now) inside db.change {
+  now.inspected_by == was.inspected_by or any step_sets.leading_to(_, set) returned earlier {
+    set == was
+      and every rejected in earlier {
+        rejected.opened_by != signer.id and rejected.closed_by != signer.id
+      }
+      and any signing.jobs_behind(_, _, sets) returned behind {
+        sets == earlier[..] and every group in behind { group.finished_by != signer.id }
+      }
   }
 }
 

@@ -37,7 +37,7 @@ fn show_panel(
   }
 
   // A rework set may have jobs before it's opened, but they aren't keeping it open.
-  unfinished = jobs.relying_on(set.id).where("status = 'planned' and {set.is_open()}")
+  unfinished = jobs.relying_on([set.id]).where("status = 'planned' and {set.is_open()}")
   PanelView {
     is_open: set.is_open(),
     step_set: step_sets.view(set),

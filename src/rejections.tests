@@ -130,6 +130,30 @@ test "rework can be rejected in turn, and the panel shows the latest rework set"
   })
 }
 
+test "nobody passes or rejects rework if they signed work before any of its rejections" {
+  with_hangar(hangar => {
+    crew = ["ivy", "ian", "iris"].map(name => scene.add_person(name, :inspector))
+    job = hangar.add_job(["A"])
+    _ = (sign(crew[0], 1, "opening"), finish(crew[1], job), sign(crew[2], 1, "closing"))
+    for rework in 2..=4 {
+      expect scene.reject(hangar.ida, rework - 1).status() == 200
+      hangar.open_and_close(rework)
+      for worker in crew {
+        expect refusal(sign(worker, rework, "inspection")) == "own_work"
+        expect refusal(scene.reject(worker, rework)) == "own_work"
+      }
+    }
+
+    expect sign(hangar.ida, 4, "inspection").status() == 200
+
+    // Their work has passed, so it didn't lead to any later rework.
+    _ = hangar.do_job(["A"])
+    expect scene.reject(crew[0], 5).status() == 200
+    hangar.open_and_close(6)
+    expect sign(crew[1], 6, "inspection").status() == 200
+  })
+}
+
 const sets_from_before: Sql = """
   insert into account (name, role) values ('mo', 'mechanic'), ('ivy', 'inspector');
   insert into aircraft values ('G-ABCD');

@@ -43,7 +43,8 @@ fn sign_inspection(inspector: Inspector, edit tx: Tx, id: Int, body: http.Body) 
 pub fn sign_step(edit tx: Tx, signer: Signer, id: Int, sign_off: SignOff) -> StepSet {
   set = step_sets.lock(edit tx, id)
   under_way = step_sets.under_way(edit tx, set.aircraft, set.panel)
-  facts = steps.facts_from(set, under_way, jobs_behind(edit tx, id))
+  earlier = step_sets.leading_to(edit tx, set)
+  facts = steps.facts_from(set, under_way, earlier, jobs_behind(edit tx, id, earlier))
   signature = Signature { by: signer.id, at: Clock.now() }
   signed = steps.sign(set, sign_off, signature, facts) catch refusal { fail explain(refusal) }
   save_set(edit tx, signer, set, signed)
@@ -58,9 +59,11 @@ fn save_set(edit tx: Tx, signer: Signer, was: StepSet, now: StepSet) {
   tx.save(access.step_sets_to_sign(signer), was, now)
 }
 
-fn jobs_behind(edit tx: Tx, set_id: Int) -> List<JobGroup> {
+// The jobs behind a set, or behind the earlier ones. Those are closed, so theirs are all finished.
+fn jobs_behind(edit tx: Tx, set_id: Int, earlier: [StepSet]) -> List<JobGroup> {
+  behind = jobs.relying_on([set_id] + earlier.map(set => set.id))
   tx.all<JobGroup>("""
-    select status, finished_by, count(*) from {jobs.relying_on(set_id)} group by status, finished_by
+    select status, finished_by, count(*) from {behind} group by status, finished_by
     """)
 }
 

@@ -88,6 +88,19 @@ pub fn under_way(edit tx: Tx, aircraft: Str, panel: Str) -> StepSet? {
     """)
 }
 
+// The rejected sets that led to this one, of which there are none unless it's a rework set.
+pub fn leading_to(edit tx: Tx, set: StepSet) -> List<StepSet> {
+  latest = set.rework_of else return []
+  tx.all<StepSet>("""
+    with recursive rejected as (
+      select * from {access.step_sets()} where id = {latest}
+      union all
+      select step_set.* from {access.step_sets()} join rejected on step_set.id = rejected.rework_of
+    )
+    select * from rejected
+    """)
+}
+
 fn waits_for(step: Step) -> sql.Where<StepSets> {
   match step {
     :opening => "opened_by is null"

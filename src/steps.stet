@@ -123,8 +123,10 @@ pub data Facts {
   // The visit in which another set holds this panel of the aircraft.
   panel_held_by: Int?,
   unfinished_jobs: Int,
-  // Everyone who has signed one of the set's jobs.
+  // Everyone who has signed a job behind the set, or behind a rejected set that led to it.
   job_signers: List<Int>,
+  // The rejected sets that led to this one.
+  earlier: List<StepSet>,
 }
 
 pub type Count = Int where it >= 1
@@ -134,8 +136,14 @@ pub data JobGroup { status: Status, finished_by: Int?, count: Count }
 pub JobGroup is Row
 
 // `under_way` is the set that holds the aircraft's panel, which may be `set` itself.
-pub fn facts_from(set: StepSet, under_way: StepSet?, behind: [JobGroup]) -> Facts {
+pub fn facts_from(
+  set: StepSet,
+  under_way: StepSet?,
+  earlier: [StepSet],
+  behind: [JobGroup],
+) -> Facts {
   claim (result.panel_held_by is none) == (under_way is none or under_way?.id == set.id)
+  claim result.earlier == earlier
   claim result.unfinished_jobs >= 0
   claim (result.unfinished_jobs == 0) == every group in behind { group.status != :planned }
   claim every person: Int {
@@ -146,6 +154,7 @@ pub fn facts_from(set: StepSet, under_way: StepSet?, behind: [JobGroup]) -> Fact
     panel_held_by: if under_way?.id == set.id { none } else { under_way?.visit_id },
     unfinished_jobs: behind.sum(group => if group.status == :planned { group.count } else { 0 }),
     job_signers: behind.filter_map(group => group.finished_by),
+    earlier,
   }
 }
 
@@ -171,8 +180,14 @@ spec fn is_allowed(set: StepSet, sign_off: SignOff, signer: Int, facts: Facts) -
       and set.opened_by != signer
       and set.closed_by != signer
       and not facts.job_signers.has(signer)
+      and every rejected in facts.earlier {
+        rejected.opened_by != signer and rejected.closed_by != signer
+      }
   }
 }
+
+// Rejecting a set isn't work.
+fn StepSet.is_work_of(self, person: Int) -> Bool { @opened_by == person or @closed_by == person }
 
 // Returns the set with one more step signed.
 pub fn sign(set: StepSet, sign_off: SignOff, signature: Signature, facts: Facts) -> StepSet {
@@ -213,11 +228,14 @@ pub fn sign(set: StepSet, sign_off: SignOff, signature: Signature, facts: Facts)
   // A panel is never closed over unfinished work.
   claim if succeeds and facts.unfinished_jobs > 0 { result.closed_by == set.closed_by }
 
-  // Nobody passes or rejects their own work.
+  // Nobody passes or rejects their own work, including work from before a rejection.
   claim if succeeds and set.inspected_by is none and result.inspected_by is some(inspector) {
     result.opened_by != inspector
       and result.closed_by != inspector
       and not facts.job_signers.has(inspector)
+      and every rejected in facts.earlier {
+        rejected.opened_by != inspector and rejected.closed_by != inspector
+      }
   }
 
   step = sign_off.step()
@@ -237,7 +255,9 @@ pub fn sign(set: StepSet, sign_off: SignOff, signature: Signature, facts: Facts)
       StepSet { ..set, closed_by: by, closed_at: at }
     }
     :inspection => {
-      if set.opened_by == by or set.closed_by == by or facts.job_signers.has(by) {
+      if set.is_work_of(by)
+          or facts.earlier.any(rejected => rejected.is_work_of(by))
+          or facts.job_signers.has(by) {
         fail Refusal.own_work
       }
 

@@ -5,7 +5,7 @@ const ida = 3
 fn by(signer: Int) -> Signature { Signature { by: signer, at: Moment.epoch() } }
 
 fn clear() -> Facts {
-  Facts { panel_held_by: none, unfinished_jobs: 0, job_signers: [] }
+  Facts { panel_held_by: none, unfinished_jobs: 0, job_signers: [], earlier: [] }
 }
 
 fn planned() -> StepSet {
@@ -44,10 +44,10 @@ test "the facts count the planned jobs, and list everyone who signed one" {
     JobGroup { status: :finished, finished_by: ida, count: 1 },
   ]
 
-  expect facts_from(planned(), none, []) == clear()
-  expect facts_from(planned(), planned(), []) == clear()
-  expect facts_from(StepSet { ..planned(), id: 2 }, opened(), behind)
-    == Facts { panel_held_by: 1, unfinished_jobs: 2, job_signers: [mo, ida] }
+  expect facts_from(planned(), none, [], []) == clear()
+  expect facts_from(planned(), planned(), [], []) == clear()
+  expect facts_from(StepSet { ..planned(), id: 2 }, opened(), [closed()], behind)
+    == Facts { panel_held_by: 1, unfinished_jobs: 2, job_signers: [mo, ida], earlier: [closed()] }
 }
 
 test "steps are signed once each, in order" {
