@@ -193,7 +193,7 @@ pub type Jobs {}
 
 Jobs is tables.Shared {
   name = "job"
-  fixed = ["template", "title", "panels"]
+  fixed = ["template", "title", "panels", "redo_of"]
 }
 
 pub Jobs is row_ids.Table {
@@ -203,6 +203,7 @@ pub Jobs is row_ids.Table {
 
 pub fn jobs() -> sql.Rows<Jobs> { Jobs.rows().read_only() }
 pub fn jobs_for(_: Planner) -> sql.Writable<Jobs, sql.Everyone> { Jobs.rows() }
+pub fn jobs_to_add(_: Assigner) -> sql.Writable<Jobs, sql.Everyone> { Jobs.rows() }
 pub fn jobs_to_sign(_: Signer) -> sql.Writable<Jobs, sql.Everyone> { Jobs.rows() }
 
 pub type StepSets {}

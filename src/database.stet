@@ -289,5 +289,21 @@ pub Migrations is db.Schema {
             where need.step_set_id = rejected.id and job.finished_by = new.inspected_by))
         """,
     ),
+    db.step(
+      "add_redo_jobs",
+      """
+        alter table job
+          add column redo_of bigint references job,
+          add constraint redo_job_is_never_canceled check (redo_of is null or status <> 'canceled');
+        create unique index one_unfinished_redo_job on job (redo_of)
+          where redo_of is not null and status in ('planned', 'deferred')
+        """,
+    ),
+    db_rules.on_update(
+      "job_keeps_what_it_redoes",
+      "job",
+      "new.redo_of is not distinct from old.redo_of",
+    ),
+    db_rules.on_delete("redo_job_is_kept", "job", "old.redo_of is null"),
   ]
 }

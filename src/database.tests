@@ -219,3 +219,19 @@ test "rework isn't inspected by someone who worked on a set that led to it" {
     ])
   })
 }
+
+test "a redo job can't be dropped, and a job has one at a time" {
+  with_hangar(hangar => {
+    expect scene.reject(hangar.ida, 1, [hangar.do_job(["A"])]).status() == 200
+    expect hangar.replan(2, "defer").status() == 200
+
+    expect_refused("redo_job_is_never_canceled", [
+      "update job set status = 'canceled' where id = 2",
+    ])
+    expect_refused("redo_job_is_kept", ["delete from job where id = 2"])
+    expect_refused("job_keeps_what_it_redoes", ["update job set redo_of = null where id = 2"])
+    expect_refused("one_unfinished_redo_job", [
+      "insert into job values (3, 1, 'JOB', 'JOB', array['A'], 'deferred', null, null, 1)",
+    ])
+  })
+}

@@ -25,7 +25,7 @@ claim every action: Action { after(:finished, action) is none }
 // A canceled job stays canceled.
 claim every action: Action { after(:canceled, action) is none }
 
-// Work is only dropped by canceling it, and any job that's still to be done can be.
+// Work is only dropped by canceling it, which the status of any job that's still to be done allows.
 claim every status: Status, action: Action {
   (after(status, action) == :canceled) == (status is :planned | :deferred and action == :cancel)
 }

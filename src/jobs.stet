@@ -8,11 +8,11 @@ import server/owned
 import server/row
 import server/row_ids { Id }
 import server/verbs { Verbs }
-import ./access { Jobs, Login, Planner }
+import ./access { Assigner, Inspector, Jobs, Login, Planner }
 import ./job_status { Action, Status }
 import ./names { Code }
 import ./planning
-import ./templates { Template }
+import ./templates
 import ./visits { Visit }
 
 pub fn add_routes(edit router: http.Router<Login>) {
@@ -34,6 +34,8 @@ pub data Job {
   status: Status,
   finished_by: Int?,
   finished_at: Moment?,
+  // The job that a rejection listed, and that this one does again.
+  redo_of: Int? = none,
 }
 
 pub Job is Json { writes_null = true }
@@ -71,15 +73,40 @@ data NewJob is Json { template: Code }
 
 fn add_job(planner: Planner, edit tx: Tx, visit_id: Int, new: NewJob) -> Created<Job> {
   visit = visits.lock(edit tx, visit_id)
-  job = insert(edit tx, planner, visit, templates.find(edit tx, new.template))
-  planning.join_steps(edit tx, planner.assigner(), visit, job.id.value, job.panels)
-  Created(job)
+  template = templates.find(edit tx, new.template)
+  work = Work { template: template.code.value, title: template.title, panels: template.panels }
+  Created(plan(edit tx, planner.assigner(), visit, work))
 }
 
-fn insert(edit tx: Tx, planner: Planner, visit: Visit, template: Template) -> Job {
+// Returns the job's unfinished redo job, wherever that is, or else adds one to the visit.
+pub fn redo(edit tx: Tx, inspector: Inspector, visit: Visit, job: Job) -> Job {
+  unfinished = tx.one<Job>("""
+    select * from {access.jobs()} where redo_of = {job.id} and status in ('planned', 'deferred')
+    """)
+  work = Work {
+    template: job.template,
+    title: job.title,
+    panels: job.panels,
+    redo_of: job.id.value,
+  }
+
+  unfinished else plan(edit tx, inspector.assigner(), visit, work)
+}
+
+// What a new job copies from a template, or from the job that it redoes.
+data Work { template: Text, title: Text, panels: List<Text>, redo_of: Int? = none }
+
+fn plan(edit tx: Tx, by: Assigner, visit: Visit, work: Work) -> Job {
+  job = insert(edit tx, by, visit, work)
+  planning.join_steps(edit tx, by, visit, job.id.value, job.panels)
+  job
+}
+
+fn insert(edit tx: Tx, by: Assigner, visit: Visit, work: Work) -> Job {
+  Work { template, title, panels, redo_of } = work
   row.required(tx.execute_one<Job>("""
-    insert into {access.jobs_for(planner)} (visit_id, template, title, panels, status)
-    values ({visit.id}, {template.code}, {template.title}, {template.panels}::text[], 'planned')
+    insert into {access.jobs_to_add(by)} (visit_id, template, title, panels, status, redo_of)
+    values ({visit.id}, {template}, {title}, {panels}::text[], 'planned', {redo_of})
     returning *
     """))
 }
@@ -128,6 +155,10 @@ fn move_job(planner: Planner, edit tx: Tx, id: Int, move: Move) -> Job {
 fn replan(edit tx: Tx, planner: Planner, id: Int, action: Action, moves_to: Int? = none) -> Job {
   job = lock(edit tx, id)
   status = job.status_after(action)
+  if status == :canceled and job.redo_of is not none {
+    fail error.conflict("A rejection needs this job to be done.", code: "redo_required")
+  }
+
   home = visits.find(edit tx, job.visit_id)
   visit = if moves_to is some(visit_id) { destination(edit tx, home, visit_id) } else { home }
   changed = Job { ..job, status, visit_id: visit.id.value }

@@ -24,6 +24,7 @@ import ./templates
 
 // No route changes a job or a step until its transaction has locked an aircraft.
 claim before access.jobs_for(_) inside db.change { access.lock_aircraft returned _ }
+claim before access.jobs_to_add(_) inside db.change { access.lock_aircraft returned _ }
 claim before access.jobs_to_sign(_) inside db.change { access.lock_aircraft returned _ }
 claim before access.needs_for(_) inside db.change { access.lock_aircraft returned _ }
 claim before access.needs_to_add(_) inside db.change { access.lock_aircraft returned _ }
@@ -50,7 +51,8 @@ claim never uses Db.write except [
 ]
 
 // Only these functions write jobs and steps, so a new route has to keep the claims about them.
-claim never uses access.jobs_for except [jobs.insert, jobs.save]
+claim never uses access.jobs_to_add except [jobs.insert]
+claim never uses access.jobs_for except [jobs.save]
 claim never uses access.jobs_to_sign except [signing.save_job]
 claim never uses access.step_sets_to_sign except [signing.save_set]
 claim never uses access.step_sets_to_add except [planning.add_set]
@@ -64,11 +66,18 @@ claim never uses planning.remove_sets except [planning.leave_steps]
 
 // What's changed is what was locked. Each `lock` claims that it takes the lock of the row's own
 // aircraft, and a job's or a set's that it reads the row again after the wait.
-claim before jobs.insert(_, _, visit, _) inside db.change { visits.lock returned visit }
+claim before jobs.insert(_, _, visit, _) inside db.change { is_locked(visit) }
+claim before planning.add_rework(_, _, visit, _) inside db.change { is_locked(visit) }
 claim before jobs.save(_, _, was, _) inside db.change { jobs.lock returned was }
 claim before signing.save_job(_, _, was, _) inside db.change { jobs.lock returned was }
 claim before signing.save_set(_, _, was, _) inside db.change { step_sets.lock returned was }
 claim before planning.leave_steps(_, _, id) inside db.change { jobs.lock(_, id) returned _ }
+
+// The visit was locked, or one of its sets was.
+spec fn is_locked(visit: visits.Visit) -> Bool {
+  visits.lock returned visit
+    or any step_sets.lock returned set { visits.find(_, set.visit_id) returned visit }
+}
 
 // Steps are asked for with all of a job's panels, in a visit of the aircraft that was locked.
 claim before planning.join_steps(_, _, visit, id, panels) inside db.change {
@@ -154,6 +163,11 @@ claim before jobs.save(_, _, was, now) inside db.change {
     and now == jobs.Job { ..was, status: now.status, visit_id: now.visit_id }
 }
 
+// A redo job is never canceled.
+claim before jobs.save(_, _, was, now) inside db.change {
+  was.redo_of is none or now.status != :canceled
+}
+
 // An opened panel's steps are never removed, so it keeps its closing. Nor is a rework set.
 claim before planning.remove_sets(_, _, sets) inside db.change {
   every set in sets { set.opened_by is none and set.rework_of is none }
@@ -175,6 +189,7 @@ claim before signing.save_set(_, by, was, now) inside db.change {
 }
 
 // An inspector only adds work in a rejection.
+claim before access.jobs_to_add(by) inside db.change { may_add_work(by.id) }
 claim before access.needs_to_add(by) inside db.change { may_add_work(by.id) }
 claim before access.step_sets_to_add(by) inside db.change { may_add_work(by.id) }
 claim before access.step_sets_to_rework(by) inside db.change { is_rejecting(by.signer.id) }

@@ -51,6 +51,8 @@ test "a rejection is refused as an inspection is, and then changes nothing" {
     expect scene.reject(ida, 99).status() == 404
     expect refusal(scene.reject(ivy, 1)) == "own_work"
     expect scene.reject(ida, 1, reason: "  ").status() == 400
+    expect refusal(scene.reject(ida, 1, jobs)) == "not_behind"
+    expect refusal(scene.reject(ida, 1, [99])) == "not_behind"
     expect ida.post("/step-sets/1/inspection", `{"result": "failed"}`).status() == 400
     expect scene.stored_values() == before and hangar.plan() == "A inspection"
   })

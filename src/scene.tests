@@ -85,8 +85,15 @@ pub fn sign(signer: TestClient, set: Int, step: Str) -> Reply {
 
 pub fn finish(signer: TestClient, job: Int) -> Reply { signer.post("/jobs/{job}/finish", "") }
 
-pub fn reject(inspector: TestClient, set: Int, reason: Str = "Two fasteners missing") -> Reply {
-  inspector.post("/step-sets/{set}/rejection", json.object().put("reason", reason).finish())
+pub fn reject(
+  inspector: TestClient,
+  set: Int,
+  jobs: [Int] = [],
+  reason: Str = "Two fasteners missing",
+) -> Reply {
+  var body = json.object().put("reason", reason)
+  if not jobs.is_empty() { body = body.put("jobs", jobs) }
+  inspector.post("/step-sets/{set}/rejection", body.finish())
 }
 
 // Adds a job, and has the mechanic open its panels, finish it and close them. Returns its id.
