@@ -230,3 +230,12 @@ Needs is tables.Shared { name = "need" }
 pub fn needs() -> sql.Rows<Needs> { Needs.rows().read_only() }
 pub fn needs_for(_: Planner) -> sql.Writable<Needs, sql.Everyone> { Needs.rows() }
 pub fn needs_to_add(_: Assigner) -> sql.Writable<Needs, sql.Everyone> { Needs.rows() }
+
+pub type Rejections {}
+Rejections is tables.Shared { name = "rejection" }
+
+pub fn rejections() -> sql.Rows<Rejections> { Rejections.rows().read_only() }
+
+pub fn rejections_to_add(_: Inspector) -> sql.Writable<Rejections, sql.Everyone> {
+  Rejections.rows()
+}

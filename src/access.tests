@@ -36,13 +36,22 @@ fn set_up_aircraft(name: Str) -> Customer {
   _ = hangar.sign(ida, "A", "inspection")
   expect hangar.plan() == "A done, B inspection, C closing, D closing, E opening"
 
-  _ = hangar.do_job(["F"])
-  expect scene.reject(ida, hangar.latest_set("F")).status() == 200
+  botched = hangar.do_job(["F", "G"])
+  for set in [hangar.latest_set("F"), hangar.latest_set("G")] {
+    expect scene.reject(ida, set, [botched]).status() == 200
+  }
 
   _ = (mo.get("/aircraft/{aircraft}/panels/D"), mo.get("/templates/JOB"))
   _ = scene.put_template(pat, "OTHER", [])
-  visit = "/visits/{hangar.visit}"
-  for list in ["/accounts", "/templates", "/visits", "{visit}/jobs", "{visit}/step-sets"] {
+  (visit, rejections) = ("/visits/{hangar.visit}", "/aircraft/{aircraft}/rejections")
+  for list in [
+    "/accounts",
+    "/templates",
+    "/visits",
+    "{visit}/jobs",
+    "{visit}/step-sets",
+    rejections,
+  ] {
     expect mo.get("{list}?after={mo.get("{list}?limit=1").text_at("next")}").status() == 200
   }
 
@@ -62,6 +71,7 @@ fn set_up_aircraft(name: Str) -> Customer {
       ([pat], "select * from job where status = 'finished'"),
       ([mo], "select * from step_set where inspected_by is not null"),
       ([pat, mo, ida], "select * from step_set where panel = 'F' and reason is not null"),
+      ([pat, mo], "select * from rejection"),
       ([mo, ida], "select * from need"),
     ],
   }

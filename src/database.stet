@@ -305,5 +305,29 @@ pub Migrations is db.Schema {
       "new.redo_of is not distinct from old.redo_of",
     ),
     db_rules.on_delete("redo_job_is_kept", "job", "old.redo_of is null"),
+    // A rejection's reason and signature are in its set. It's numbered under its aircraft's lock,
+    // so the order holds even if two servers' clocks differ.
+    db.step(
+      "create_rejection",
+      """
+        create table rejection (
+          number bigserial primary key,
+          step_set_id bigint not null unique references step_set,
+          aircraft text not null references aircraft,
+          redo_jobs bigint[] not null);
+        create index rejection_by_aircraft on rejection (aircraft, number)
+        """,
+    ),
+    db_rules.on_update(
+      "rejected_set_is_listed",
+      "step_set",
+      """
+        new.reason is null or exists (
+          select 1 from rejection
+          where rejection.step_set_id = new.id and rejection.aircraft = new.aircraft)
+        """,
+    ),
+    db_rules.on_update("rejection_is_final", "rejection", "false"),
+    db_rules.on_delete("rejection_is_kept", "rejection", "false"),
   ]
 }

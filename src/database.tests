@@ -172,10 +172,17 @@ test "a rejected set stays rejected, and keeps its rework" {
       "insert into step_set (visit_id, aircraft, panel, rework_of) values (1, 'G-ABCD', 'B', 2)",
     ])
     expect_refused("rejection_is_signed", ["update step_set set reason = 'Loose' where id = 3"])
+    expect_refused("rejection_is_final", ["update rejection set redo_jobs = array[1]"])
+    expect_refused("rejection_is_kept", ["delete from rejection"])
+    expect_refused("rejected_set_is_listed", [
+      "update step_set set inspected_by = 3, inspected_at = now(), reason = 'Loose' where id = 3",
+      "insert into step_set (visit_id, aircraft, panel, rework_of) values (1, 'G-ABCD', 'C', 3)",
+    ])
 
     expect_refused("just_rejected_sets_have_rework", ["delete from step_set where id = 4"])
     expect_refused("just_rejected_sets_have_rework", [
       "update step_set set inspected_by = 3, inspected_at = now(), reason = 'Loose' where id = 3",
+      "insert into rejection values (2, 3, 'G-ABCD', array[]::bigint[])",
     ])
     expect_refused("just_rejected_sets_have_rework", [
       "insert into step_set (visit_id, aircraft, panel, rework_of) values (1, 'G-ABCD', 'B', 2)",

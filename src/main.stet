@@ -28,6 +28,7 @@ claim before access.jobs_to_add(_) inside db.change { access.lock_aircraft retur
 claim before access.jobs_to_sign(_) inside db.change { access.lock_aircraft returned _ }
 claim before access.needs_for(_) inside db.change { access.lock_aircraft returned _ }
 claim before access.needs_to_add(_) inside db.change { access.lock_aircraft returned _ }
+claim before access.rejections_to_add(_) inside db.change { access.lock_aircraft returned _ }
 claim before access.step_sets_for(_) inside db.change { access.lock_aircraft returned _ }
 claim before access.step_sets_to_add(_) inside db.change { access.lock_aircraft returned _ }
 claim before access.step_sets_to_rework(_) inside db.change { access.lock_aircraft returned _ }
@@ -46,6 +47,7 @@ claim never uses Db.write except [
   planning.add_rework,
   planning.join_steps,
   planning.leave_steps,
+  rejections.record,
   signing.save_job,
   signing.save_set,
 ]
@@ -60,6 +62,7 @@ claim never uses access.step_sets_to_rework except [planning.save_rework]
 claim never uses access.step_sets_for except [planning.remove_sets]
 claim never uses access.needs_to_add except [planning.join_steps]
 claim never uses access.needs_for except [planning.leave_steps]
+claim never uses access.rejections_to_add except [rejections.record]
 claim never uses planning.add_set except [planning.join_steps, planning.add_rework]
 claim never uses planning.save_rework except [planning.add_rework]
 claim never uses planning.remove_sets except [planning.leave_steps]
@@ -193,6 +196,7 @@ claim before access.jobs_to_add(by) inside db.change { may_add_work(by.id) }
 claim before access.needs_to_add(by) inside db.change { may_add_work(by.id) }
 claim before access.step_sets_to_add(by) inside db.change { may_add_work(by.id) }
 claim before access.step_sets_to_rework(by) inside db.change { is_rejecting(by.signer.id) }
+claim before access.rejections_to_add(by) inside db.change { is_rejecting(by.signer.id) }
 
 spec fn may_add_work(account: Int) -> Bool {
   has_role(account, [:planner]) or is_rejecting(account)

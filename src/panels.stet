@@ -1,6 +1,5 @@
 // Answers which jobs are keeping a panel open. It goes by the aircraft, since a panel that one
 // visit has opened is off whichever visit the caller is working in.
-import error
 import json { Json }
 import server/db { Page, Tx }
 import server/http { SignedIn }
@@ -10,6 +9,7 @@ import ./access { Login }
 import ./jobs { Job }
 import ./names { Code }
 import ./step_sets { SetView }
+import ./visits
 
 pub fn add_routes(edit router: http.Router<Login>) {
   router.query("GET /aircraft/:aircraft/panels/:panel", show_panel)
@@ -26,9 +26,7 @@ fn show_panel(
   paging: owned.Wanted<100>,
 ) -> PanelView {
   // A mistyped aircraft mustn't look as if its panels were all closed.
-  if tx.one<Int>("select 1 from {access.aircraft()} where registration = {aircraft}") is none {
-    fail error.not_found("That aircraft has no visits.")
-  }
+  visits.check_aircraft(edit tx, aircraft)
 
   set = step_sets.under_way(edit tx, aircraft, panel) else return PanelView {
     is_open: false,

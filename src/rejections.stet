@@ -1,11 +1,15 @@
-// An inspector rejects a panel in place of passing it, which gives its visit rework.
+// An inspector rejects a panel in place of passing it, which gives its visit rework. Anyone can
+// then follow the rejection until it's cleared.
 import error
 import json { Json }
-import server/db { Tx }
-import server/http
+import sql { Row }
+import server/db { Page, Tx }
+import server/http { SignedIn }
+import server/owned
 import server/verbs { Verbs }
 import ./access { Inspector, Login }
 import ./jobs { Job }
+import ./names { Code }
 import ./planning
 import ./signing
 import ./step_sets { SetView }
@@ -14,7 +18,10 @@ import ./visits
 
 pub fn add_routes(edit router: http.Router<Login>) {
   router.change("POST /step-sets/:id/rejection", reject)
+  router.query("GET /aircraft/:aircraft/rejections", list_rejections)
 }
+
+// ## Rejecting
 
 type Reason = Text where is_reason(it), "must be 1 to 1,000 characters, and not all white space"
 
@@ -29,7 +36,8 @@ fn reject(inspector: Inspector, edit tx: Tx, id: Int, new: NewRejection) -> SetV
   listed = listed_jobs(edit tx, rejected, new.jobs else [])
   visit = visits.find(edit tx, rejected.visit_id)
   planning.add_rework(edit tx, inspector, visit, rejected)
-  for job in listed { _ = jobs.redo(edit tx, inspector, visit, job) }
+  redo_jobs = listed.map(job => jobs.redo(edit tx, inspector, visit, job).id.value)
+  record(edit tx, inspector, rejected, redo_jobs)
   step_sets.view(rejected)
 }
 
@@ -44,4 +52,65 @@ fn listed_jobs(edit tx: Tx, set: StepSet, ids: [Int]) -> List<Job> {
   }
 
   found
+}
+
+fn record(edit tx: Tx, inspector: Inspector, rejected: StepSet, redo_jobs: [Int]) {
+  tx.execute("""
+    insert into {access.rejections_to_add(inspector)} (step_set_id, aircraft, redo_jobs)
+    values ({rejected.id}, {rejected.aircraft}, {redo_jobs.sorted()}::bigint[])
+    """)
+}
+
+// ## Following up
+
+type Status = open | cleared
+Status is Json
+Status is Row
+
+data Rejection is Json, Row {
+  step_set_id: Int,
+  visit_id: Int,
+  panel: Text,
+  reason: Text,
+  signed_by: Int,
+  signed_at: Moment,
+  redo_jobs: List<Int>,
+  status: Status,
+}
+
+data Numbered is Row { number: Int, rejection: Rejection }
+
+data Filter is http.Query { status: Status? = none }
+
+fn list_rejections(
+  _: SignedIn<Login>,
+  edit tx: Tx,
+  aircraft: Code,
+  filter: Filter,
+  paging: owned.Wanted<100>,
+) -> Page<Rejection> {
+  visits.check_aircraft(edit tx, aircraft)
+  var rows = of_aircraft(aircraft)
+  if filter.status is some(status) { rows = rows.where("status = {status}") }
+  page = tx.page<Numbered>(rows, "number", paging.page())
+  Page { items: page.items.map(item => item.rejection), next: page.next }
+}
+
+// The visit holds a rejected panel, so the next pass is in that visit too. Its sets for one panel
+// are signed in the order of their ids, since only the latest can be unclosed.
+fn of_aircraft(aircraft: Code) -> sql.Rows<Numbered> {
+  """
+    select number, step_set_id, visit_id, panel, reason, redo_jobs,
+      inspected_by as signed_by, inspected_at as signed_at,
+      case when exists (
+          select from {access.step_sets()} later
+          where later.visit_id = step_set.visit_id and later.panel = step_set.panel
+            and later.id > step_set.id and later.inspected_by is not null and later.reason is null)
+        and not exists (
+          select from {access.jobs()} where job.id = any(rejection.redo_jobs) and job.status <> 'finished')
+        then 'cleared' else 'open' end as status
+    from {access.rejections()} join {access.step_sets()} on step_set.id = rejection.step_set_id
+    where rejection.aircraft = {aircraft}
+      and reason is not null and inspected_by is not null and inspected_at is not null
+    """
 }

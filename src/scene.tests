@@ -145,6 +145,7 @@ pub fn stored_values() -> Map<Text, Text?> {
       union all select 'job', id::text, to_jsonb(job) from job
       union all select 'step_set', id::text, to_jsonb(step_set) from step_set
       union all select 'need', job_id || '/' || panel, to_jsonb(need) from need
+      union all select 'rejection', number::text, to_jsonb(rejection) from rejection
     ) as stored, jsonb_each_text(columns)
     """)
   Map.of(rows, row => (row[0] else panic("every value has a place"), row[1]))

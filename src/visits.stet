@@ -36,6 +36,13 @@ pub fn lock(edit tx: Tx, id: Int) -> Visit {
   visit
 }
 
+// Fails with 404 if the aircraft has no visits.
+pub fn check_aircraft(edit tx: Tx, aircraft: Code) {
+  if tx.one<Int>("select 1 from {access.aircraft()} where registration = {aircraft}") is none {
+    fail error.not_found("That aircraft has no visits.")
+  }
+}
+
 fn add_visit(planner: Planner, edit tx: Tx, new: NewVisit) -> Created<Visit> {
   tx.execute("""
     insert into {access.aircraft_for(planner)} (registration) values ({new.aircraft})
