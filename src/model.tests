@@ -1,7 +1,7 @@
 // Runs random days of work on the server and on a plain model, and compares them after each
-// request. The model is written from SPEC.md and NOTES.md, and uses none of the server's code. It
-// stores only what has been signed, and works out the unsigned steps afresh each time. There are
-// two aircraft with the same panels, and people change roles during the day.
+// request. The model is written from SPEC.md, NOTES.md and the tickets, and uses none of the
+// server's code. It stores only what has been signed or rejected, and works out the other steps
+// afresh each time. There are two aircraft with the same panels, and people change roles.
 import json
 import keys { KeyChecks }
 import random
@@ -19,18 +19,43 @@ fn aircraft_of(visit: Int) -> Str {
   if visit == 3 { "N123" } else { "G-ABCD" }
 }
 
-data Job { id: Int, visit: Int, panels: List<Text>, status: Text, signer: Int? = none }
+data Job {
+  id: Int,
+  visit: Int,
+  panels: List<Text>,
+  status: Text,
+  signer: Int? = none,
+  redo_of: Int? = none,
+}
 
-// One time that a panel came off. `signers` has a person for each step that's been signed.
-data Opening { visit: Int, panel: Text, signers: List<Int> = [], job_signers: List<Int> = [] }
+// One time that a panel came off, or has to for rework.
+data Opening {
+  visit: Int,
+  panel: Text,
+  // A person for each step that's been signed.
+  signers: List<Int> = [],
+  // Those who have done work here, and the jobs that they finished. Rework inherits both.
+  workers: List<Int> = [],
+  finished: List<Int> = [],
+  is_rework: Bool = false,
+  result: Text? = none,
+}
 
-data Model { roles: Map<Int, Text>, jobs: List<Job> = [], openings: List<Opening> = [] }
+data Rejection { visit: Int, panel: Text, by: Int, redo_jobs: List<Int> }
+
+data Model {
+  roles: Map<Int, Text>,
+  jobs: List<Job> = [],
+  openings: List<Opening> = [],
+  // Each with whether its panel has passed since.
+  rejections: List<(Rejection, Bool)> = [],
+}
 
 fn Model.may(self, person: Int, action: Str) -> Bool {
   role = @roles[person][..]
   match action {
     "opening" | "finish" | "closing" => role is "mechanic" | "inspector"
-    "inspection" => role == "inspector"
+    "inspection" | "rejection" => role == "inspector"
     else => role == "planner"
   }
 }
@@ -56,7 +81,8 @@ fn Model.sets(self, visit: Int, panel: Str) -> List<Int?> {
     if opening.visit == visit and opening.panel == panel { sets.push(at) }
   }
 
-  if not @waiting(visit, panel).is_empty() and @find_open(visit, panel) is none { sets.push(none) }
+  has_unclosed = sets.any(set => set is some(at) and @openings[at].signers.size < 2)
+  if not @waiting(visit, panel).is_empty() and not has_unclosed { sets.push(none) }
   sets
 }
 
@@ -67,6 +93,7 @@ fn Model.replan(edit self, at: Int, action: Str) -> Str {
   match (action, job.status[..]) {
     ("defer", "planned") => job.status = "deferred"
     ("resume", "deferred") => job.status = "planned"
+    ("cancel", "planned" | "deferred") if job.redo_of is not none => return "redo_required"
     ("cancel", "planned" | "deferred") => job.status = "canceled"
     else => return "wrong_status"
   }
@@ -88,7 +115,11 @@ fn Model.finish(edit self, at: Int, person: Int) -> Str {
   if job.status != "planned" { return "wrong_status" }
   open = job.panels.filter_map(panel => @find_open(job.visit, panel))
   if open.size < job.panels.size { return "panel_not_open" }
-  for opening in open { @openings[opening].job_signers.push(person) }
+  for opening in open {
+    @openings[opening].workers.push(person)
+    @openings[opening].finished.push(job.id)
+  }
+
   @jobs[at] = Job { ..job, status: "finished", signer: person }
   "ok"
 }
@@ -97,23 +128,62 @@ fn Model.sign(edit self, visit: Int, panel: Str, set: Int?, step: Int, person: I
   var opening = if set is some(at) { copy @openings[at] } else { Opening { visit, panel } }
   if step < opening.signers.size { return "already_signed" }
   if step > opening.signers.size { return "out_of_order" }
-  if step == 0 and @under_way(aircraft_of(visit), panel) is not none { return "panel_held" }
+  holder = @under_way(aircraft_of(visit), panel)
+  if step == 0 and holder is not none and holder != opening { return "panel_held" }
   if step == 1 and not @waiting(visit, panel).is_empty() { return "jobs_unfinished" }
-  if step == 2 and (opening.signers + opening.job_signers).has(person) { return "own_work" }
+  if step == 2 and opening.workers.has(person) { return "own_work" }
 
   opening.signers.push(person)
+  if step < 2 { opening.workers.push(person) }
   if set is some(at) { @openings[at] = opening } else { @openings.push(opening) }
   "ok"
 }
 
+fn Model.pass(edit self, at: Int) {
+  Opening { visit, panel, .. } = copy @openings[at]
+  @openings[at].result = "passed"
+  for edit entry in @rejections {
+    if aircraft_of(entry.0.visit) == aircraft_of(visit) and entry.0.panel == panel {
+      entry.1 = true
+    }
+  }
+}
+
+fn Model.reject(edit self, at: Int, person: Int, listed: [Int]) {
+  Opening { visit, panel, workers, finished, .. } = copy @openings[at]
+  @openings[at].result = "rejected"
+  @openings.push(Opening { visit, panel, workers, finished, is_rework: true })
+
+  var redo_jobs = List<Int>()
+  for id in listed.sorted() {
+    redo = @jobs.find_where(job => job.redo_of == id and job.status != "finished") else @jobs.size
+    if redo == @jobs.size {
+      @jobs.push(Job {
+        id: redo + 1,
+        visit,
+        panels: @jobs[id - 1].panels,
+        status: "planned",
+        redo_of: id,
+      })
+    }
+
+    redo_jobs.push_unique(redo + 1)
+  }
+
+  @rejections.push((Rejection { visit, panel, by: person, redo_jobs: redo_jobs.sorted() }, false))
+}
+
 // ## Comparing
 
-// A set, as its panel and those who have signed its steps.
-type Signed = (Text, List<Int>)
+data Signed { panel: Text, signers: List<Int>, is_rework: Bool, result: Text? }
+
+fn Opening.shown(self) -> Signed {
+  Signed { panel: @panel, signers: @signers, is_rework: @is_rework, result: @result }
+}
 
 fn Model.signed_sets(self, visit: Int) -> List<Signed> {
   panels.flat_map(panel => @sets(visit, panel).map(set => {
-    (copy panel, if set is some(at) { copy @openings[at].signers } else { List<Int>() })
+    if set is some(at) { @openings[at].shown() } else { Opening { visit, panel }.shown() }
   }))
 }
 
@@ -124,7 +194,12 @@ fn read_set(set: json.Node) -> Signed {
   }
 
   expect set.at("next_step").opt_text() == step_names.get(signers.size)
-  (set.at("panel").text(), signers)
+  Signed {
+    panel: set.at("panel").text(),
+    signers,
+    is_rework: set.at("rework_of").opt_int() is not none,
+    result: set.at("result").opt_text(),
+  }
 }
 
 fn read_sets(reply: Reply) -> List<Signed> {
@@ -138,6 +213,7 @@ fn read_jobs(page: Str) -> List<Job> {
     panels: job.at("panels").decode<List<Text>>(),
     status: job.at("status").text(),
     signer: job.at("finished_by").opt_int(),
+    redo_of: job.at("redo_of").opt_int(),
   })
 }
 
@@ -149,7 +225,7 @@ fn expect_same_visit(reader: TestClient, model: Model, visit: Int) {
   progress = reader.get("/visits/{visit}")
   expect progress.int_at("work_left.jobs") == jobs.count(job => job.status == "planned")
   for step, name in step_names {
-    expect progress.int_at("work_left.{name}s") == sets.count(((_, by)) => by.size <= step)
+    expect progress.int_at("work_left.{name}s") == sets.count(set => set.signers.size <= step)
   }
 }
 
@@ -163,7 +239,27 @@ fn expect_same_panel(reader: TestClient, model: Model, aircraft: Str, panel: Str
 
   is_open = opening.signers.size == 1
   expect shown == (is_open, if is_open { model.waiting(opening.visit, panel) } else { [] })
-  expect read_set(json.parse(reply.body).at("step_set")) == (opening.panel, opening.signers)
+  expect read_set(json.parse(reply.body).at("step_set")) == opening.shown()
+}
+
+fn expect_same_rejections(reader: TestClient, model: Model, aircraft: Str) {
+  page = json.parse(reader.get("/aircraft/{aircraft}/rejections").body)
+  shown = page.at("items").items().map(item => {
+    rejection = Rejection {
+      visit: item.at("visit_id").int(),
+      panel: item.at("panel").text(),
+      by: item.at("signed_by").int(),
+      redo_jobs: item.at("redo_jobs").decode<List<Int>>(),
+    }
+
+    (rejection, item.at("status").text() == "cleared")
+  })
+
+  own = model.rejections.filter(((rejection, _)) => aircraft_of(rejection.visit) == aircraft)
+  expect shown == own.map(((rejection, has_passed)) => {
+    is_redone = rejection.redo_jobs.all(id => model.jobs[id - 1].status == "finished")
+    (copy rejection, has_passed and is_redone)
+  })
 }
 
 // There are too many filters to try them all each time.
@@ -176,7 +272,7 @@ fn expect_same_search(reader: TestClient, model: Model, edit rng: random.Rng) {
     )
   expect read_sets(
     reader.get("/visits/{visit}/step-sets?panel={panel}&next_step={step_names[step]}")
-  ) == model.signed_sets(visit).filter(((name, by)) => name == panel and by.size == step)
+  ) == model.signed_sets(visit).filter(set => set.panel == panel and set.signers.size == step)
 }
 
 // ## A day of work
@@ -218,7 +314,11 @@ fn Day.due_task(edit self, visit: Int, panel: Text) -> Task {
   }
 
   set = @model.sets(opening.visit, panel).count(set => set is not none) - 1
-  Task { action: step_names[opening.signers.size], visit: opening.visit, panel, set }
+  Task { action: @action_for(opening.signers.size), visit: opening.visit, panel, set }
+}
+
+fn Day.action_for(edit self, step: Int) -> Text {
+  if step == 2 and @rng.below(3) > 0 { "rejection" } else { step_names[step] }
 }
 
 fn Day.any_task(edit self, visit: Int, panel: Text) -> Task {
@@ -226,25 +326,26 @@ fn Day.any_task(edit self, visit: Int, panel: Text) -> Task {
   if @model.jobs.is_empty() or @rng.below(10) == 0 { return Task { action: "add", visit, panel } }
   if not sets.is_empty() and @rng.below(2) == 0 {
     set = recent(edit @rng, sets.size, 2)
-    return Task { action: pick(edit @rng, step_names), visit, panel, set }
+    return Task { action: @action_for(@rng.below(3)), visit, panel, set }
   }
 
   action: Text = pick(edit @rng, ["finish", "defer", "resume", "cancel", "move"])
-  deferred = if @rng.below(3) == 0 {
-    @model.jobs.find_where(job => job.status == "deferred")
-  } else {
-    none
+  rare = match @rng.below(3) {
+    0 => @model.jobs.find_where(job => job.status == "deferred")
+    1 => @model.jobs.find_where(job => job.redo_of is not none and job.status != "finished")
+    else => none
   }
 
-  Task { action, visit, panel, job: deferred else recent(edit @rng, @model.jobs.size, 4) }
+  Task { action, visit, panel, job: rare else recent(edit @rng, @model.jobs.size, 4) }
 }
 
 // It's usually someone whose role allows the task, and often one who mustn't inspect this panel.
 fn Day.pick_person(edit self, task: Task) -> Int {
-  if task.action == "inspection"
+  if task.action[..] is "inspection" | "rejection"
       and @rng.below(3) == 0
-      and @model.under_way(aircraft_of(task.visit), task.panel) is some(opening) {
-    return pick(edit @rng, opening.signers + opening.job_signers)
+      and @model.under_way(aircraft_of(task.visit), task.panel) is some(opening)
+      and not opening.workers.is_empty() {
+    return pick(edit @rng, opening.workers)
   }
 
   allowed = @people.keys().filter(person => @model.may(person, task.action))
@@ -253,7 +354,7 @@ fn Day.pick_person(edit self, task: Task) -> Int {
 
 // Has someone try the task on both sides. Returns the server's reply and the model's outcome, which
 // takes it that their role allows the task.
-fn Day.attempt(edit self, task: Task, person: Int) -> (Reply, Str) {
+fn Day.attempt(edit self, task: Task, person: Int) -> (Reply, Text) {
   Task { action, visit, panel, job, set } = task
   client = copy @people[person]
   planning = Hangar { ..@hangar, pat: client }
@@ -274,11 +375,33 @@ fn Day.attempt(edit self, task: Task, person: Int) -> (Reply, Str) {
     "finish" => (scene.finish(client, job + 1), @model.finish(job, person))
     else => {
       id = client.get("/visits/{visit}/step-sets?panel={panel}").int_at("items.{set}.id")
-      step = step_names.find(action) else panic("it isn't a step")
       at = @model.sets(visit, panel)[set]
-      (scene.sign(client, id, action), @model.sign(visit, panel, at, step, person))
+      if action == "rejection" { return @attempt_rejection(task, person, id, at) }
+      step = step_names.find(action) else panic("it isn't a step")
+      outcome: Text = @model.sign(visit, panel, at, step, person)
+      if outcome == "ok" and step == 2 and at is some(opening) { @model.pass(opening) }
+      (scene.sign(client, id, action), outcome)
     }
   }
+}
+
+// It lists up to two jobs, which were usually finished behind the set.
+fn Day.attempt_rejection(edit self, task: Task, person: Int, id: Int, set: Int?) -> (Reply, Text) {
+  behind: List<Int> = if set is some(at) { @model.openings[at].finished } else { [] }
+  var listed = List<Int>()
+  for _ in 0..@rng.below(3) {
+    is_any = behind.is_empty() or @rng.below(6) == 0
+    listed.push(if is_any { 1 + @rng.below(@model.jobs.size + 1) } else { pick(edit @rng, behind) })
+  }
+
+  reply = scene.reject(@people[person], id, listed)
+  var signed = copy @model
+  outcome: Text = signed.sign(task.visit, task.panel, set, 2, person)
+  if outcome != "ok" { return (reply, outcome) }
+  if not listed.all(job => behind.has(job)) { return (reply, "not_behind") }
+  signed.reject(set else panic("a closed set has been opened"), person, listed)
+  @model = signed
+  (reply, outcome)
 }
 
 // Tries one task, and returns its action if it succeeded, or else why it was refused.
@@ -304,6 +427,7 @@ fn Day.expect_agreement(edit self) {
   for visit in visits { expect_same_visit(reader, @model, visit) }
   for aircraft in ["G-ABCD", "N123"] {
     for panel in panels { expect_same_panel(reader, @model, aircraft, panel) }
+    expect_same_rejections(reader, @model, aircraft)
   }
 
   expect_same_search(reader, @model, edit @rng)
@@ -327,14 +451,14 @@ test "the server agrees with a plain model" {
     }
 
     var outcomes = Set<Text>()
-    for _ in 0..400 {
+    for _ in 0..600 {
       if day.rng.below(15) == 0 { day.change_a_role() }
       outcomes.add(day.work())
       day.expect_agreement()
     }
 
-    // The day was long enough for each of the 9 actions to succeed, and for all 10 refusals.
-    expect outcomes.size == 19
+    // The day was long enough for each of the 10 actions to succeed, and for all 12 refusals.
+    expect outcomes.size == 22
   })
 }
 
