@@ -117,6 +117,25 @@ test "a signature changes nothing but its own name and time" {
   })
 }
 
+test "a rejection changes no other row, but for the set that becomes its rework" {
+  with_crew(() => {
+    _ = set_up_aircraft("other")
+    (pat, mo, ida) = (crew_member("planner"), crew_member("mechanic"), crew_member("inspector"))
+    hangar = Hangar { pat, mo, ida, visit: scene.add_visit(pat) }
+    (job, set) = (hangar.do_job(["E"]), hangar.latest_set("E"))
+    _ = (hangar.next_visit().add_job(["E"]), hangar.add_job(["E"]))
+
+    before = scene.stored_values()
+    changed = changed_by(3, "steps.2.signed", () => scene.reject(ida, set, [job]))
+    expect changed.filter(place => before.has(place)) == [
+      "step_set {set} inspected_at",
+      "step_set {set} inspected_by",
+      "step_set {set} reason",
+      "step_set {hangar.latest_set("E")} rework_of",
+    ]
+  })
+}
+
 // A request that broke one of the database's rules would get a 500.
 test "no request makes the server fail" (seed: request_search.Seed) {
   set_time_limit(5m)

@@ -25,6 +25,8 @@ type Request =
   | finish
   | close
   | inspect
+  | reject
+  | reject_with_job
 
 fn Bay.send(self, request: Request) -> Reply {
   Hangar { pat, mo, ida, visit } = @first
@@ -37,6 +39,8 @@ fn Bay.send(self, request: Request) -> Reply {
     :finish => scene.finish(mo, @job)
     :close => scene.sign(mo, @set, "closing")
     :inspect => scene.sign(ida, @set, "inspection")
+    :reject => scene.reject(ida, @set)
+    :reject_with_job => scene.reject(ida, @set, [@job])
   }
 }
 
@@ -102,7 +106,8 @@ fn stages() -> List<(List<Request>, List<Request>)> {
     ([], [:add, :defer, :cancel, :move, :open, :open_in_second_visit]),
     ([:open], [:add, :defer, :cancel, :move, :finish]),
     ([:open, :defer], [:add, :resume, :cancel, :move, :close]),
-    ([:open, :defer, :close], [:add, :resume, :cancel, :move, :inspect]),
+    ([:open, :defer, :close], [:add, :resume, :cancel, :move, :inspect, :reject]),
+    ([:open, :finish, :close], [:add, :reject_with_job]),
   ]
 }
 

@@ -68,6 +68,43 @@ test "of two people who open a panel at once, in one visit or in two, only one s
   })
 }
 
+test "of a pass and a rejection at once, one is signed, and only a rejection leaves rework" {
+  with_hangar(hangar => {
+    (ivy, _) = (scene.add_person("ivy", :inspector), hangar.do_job(["A"]))
+    (pass, rejection) = simulate(
+      only: [],
+      () => tasks.all(() => scene.sign(hangar.ida, 1, "inspection"), () => scene.reject(ivy, 1)),
+    )
+
+    expect scene.refusal(if pass.status() == 200 { rejection } else { pass }) == "already_signed"
+    expect (pass.status(), rejection.status(), hangar.plan()[..]) is (200, 409, "A done")
+      | (409, 200, "A rejected, A rework opening")
+  })
+}
+
+test "two rejections that list a job at once share its redo job" {
+  with_hangar(hangar => {
+    (inspectors, job) =
+      ([hangar.ida, scene.add_person("ivy", :inspector)], hangar.do_job(["A", "B"]))
+    expect at_once(2, i => scene.reject(inspectors[i], i + 1, [job])) == [200, 200]
+    expect hangar.work_left() == [1, 2, 2, 2]
+  })
+}
+
+test "whatever fails, a rejection is saved with all of its rework or not at all, and only once" {
+  set_time_limit(5m)
+  with_hangar(hangar => {
+    (ida, job) = (hangar.ida.with_header("idempotency-key", "reject"), hangar.do_job(["A"]))
+    reply = simulate(() => scene.reject(ida, 1, [job]))
+    left = hangar.work_left()
+    expect left == [1, 1, 1, 1] or (left == [0, 0, 0, 1] and reply.end is not :status(200))
+
+    expect scene.reject(ida, 1, [job]).text_at("result") == "rejected"
+    expect hangar.work_left() == [1, 1, 1, 1]
+    expect hangar.mo.get("/aircraft/G-ABCD/rejections").int_at("items.size") == 1
+  })
+}
+
 test "whatever fails, a retried job is added once, and an acknowledged signature is kept" {
   set_time_limit(5m)
   with_hangar(hangar => {
