@@ -2,7 +2,7 @@
 """Two real copies of the server share a database, while many people work on one aircraft at once.
 
 Every request has to succeed. Then signatures race changes of plan, and the largest job goes through
-each route. JOBS sets the size.
+each route, as does the largest rejection. JOBS sets the size.
 """
 import http.client
 import json
@@ -142,6 +142,30 @@ def race_signatures(crew, aircraft):
     assert outcome in [((409, 201), ["closing"]), ((200, 201), ["inspection", "opening"])], outcome
 
 
+def reject_most_jobs(crew, aircraft, templates):
+    """Finishes a job for each template, and lists them all in rejections of two shared panels."""
+    planner, mechanic, inspector = crew
+    visit = call(planner, "POST", "/visits", {"aircraft": aircraft, "title": "Rework"})["id"]
+
+    def sign(step):
+        at_once(step, lambda each: call(mechanic, "POST", f"/step-sets/{each['id']}/{step}"), sets)
+
+    jobs = at_once("add", lambda code: call(planner, "POST", f"/visits/{visit}/jobs", {"template": code}), templates)
+    sets = every(f"/visits/{visit}/step-sets")
+    sign("opening")
+    at_once("finish", lambda job: call(mechanic, "POST", f"/jobs/{job['id']}/finish"), jobs)
+    sign("closing")
+
+    body = {"reason": "\U0001f6e9" * 1000, "jobs": [job["id"] for job in jobs]}
+    for name, rejected in zip(("reject", "reject and share"), sets):
+        at_once(name, lambda each: call(inspector, "POST", f"/step-sets/{each['id']}/rejection", body), [rejected])
+
+    first, second = every(f"/aircraft/{aircraft}/rejections")
+    assert first["redo_jobs"] == second["redo_jobs"] and len(first["redo_jobs"]) == len(jobs)
+    left = call(planner, "GET", f"/visits/{visit}")["work_left"]
+    assert (left["jobs"], left["openings"]) == (len(jobs), len(sets)), left
+
+
 def run():
     crew = [add_person(role) for role in ("planner", "mechanic", "inspector")]
     rng = random.Random(1)
@@ -160,6 +184,9 @@ def run():
     panels = [f"{n:040}" for n in range(200)]
     call(crew[0], "PUT", f"/templates/{longest}", {"title": "\U0001f6e9" * 200, "panels": panels})
     work_through(crew, longest, [longest], max(8, JOBS // 35))
+
+    print("The largest rejection:")
+    reject_most_jobs(crew, "G-REDO", [longest] * 100)
 
 
 servers = []
