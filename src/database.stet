@@ -234,14 +234,13 @@ pub Migrations is db.Schema {
         create unique index one_rework_set on step_set (rework_of) where rework_of is not null
         """,
     ).block_rollback(),
-    db_rules.always(
-      "just_rejected_sets_have_rework",
+    // One `always` rule would do for these two, but slows every write of a set.
+    db_rules.on_update(
+      "rejected_set_has_rework",
       "step_set",
-      """
-        (reason is not null)
-          = exists (select 1 from step_set rework where rework.rework_of = step_set.id)
-        """,
+      "new.reason is null or exists (select 1 from step_set where step_set.rework_of = new.id)",
     ),
+    db_rules.on_delete("rework_set_is_kept", "step_set", "old.rework_of is null"),
     db_rules.on_update(
       "result_is_final",
       "step_set",
@@ -315,7 +314,9 @@ pub Migrations is db.Schema {
           step_set_id bigint not null unique references step_set,
           aircraft text not null references aircraft,
           redo_jobs bigint[] not null);
-        create index rejection_by_aircraft on rejection (aircraft, number)
+        create index rejection_by_aircraft on rejection (aircraft, number);
+        alter table step_set add constraint rework_follows_a_rejection
+          foreign key (rework_of) references rejection (step_set_id) deferrable initially deferred
         """,
     ),
     db_rules.on_update(

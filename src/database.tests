@@ -163,28 +163,29 @@ test "a rejected set stays rejected, and keeps its rework" {
     expect hangar.plan() == "A rejected, A rework opening, B done, C inspection"
 
     expect_refused("result_is_final", ["update step_set set reason = 'Other' where id = 1"])
-    expect_refused("result_is_final", [
-      "update step_set set reason = null where id = 1",
-      "delete from step_set where id = 4",
-    ])
+    expect_refused("result_is_final", ["update step_set set reason = null where id = 1"])
     expect_refused("result_is_final", [
       "update step_set set reason = 'Loose' where id = 2",
       "insert into step_set (visit_id, aircraft, panel, rework_of) values (1, 'G-ABCD', 'B', 2)",
     ])
     expect_refused("rejection_is_signed", ["update step_set set reason = 'Loose' where id = 3"])
     expect_refused("rejection_is_final", ["update rejection set redo_jobs = array[1]"])
-    expect_refused("rejection_is_kept", ["delete from rejection"])
+    expect_refused("rework_follows_a_rejection", ["delete from rejection"])
+    expect_refused("rejection_is_kept", [
+      "delete from rejection",
+      "insert into rejection values (1, 1, 'G-ABCD', array[1])",
+    ])
     expect_refused("rejected_set_is_listed", [
       "update step_set set inspected_by = 3, inspected_at = now(), reason = 'Loose' where id = 3",
       "insert into step_set (visit_id, aircraft, panel, rework_of) values (1, 'G-ABCD', 'C', 3)",
     ])
 
-    expect_refused("just_rejected_sets_have_rework", ["delete from step_set where id = 4"])
-    expect_refused("just_rejected_sets_have_rework", [
+    expect_refused("rework_set_is_kept", ["delete from step_set where id = 4"])
+    expect_refused("rejected_set_has_rework", [
       "update step_set set inspected_by = 3, inspected_at = now(), reason = 'Loose' where id = 3",
       "insert into rejection values (2, 3, 'G-ABCD', array[]::bigint[])",
     ])
-    expect_refused("just_rejected_sets_have_rework", [
+    expect_refused("rework_follows_a_rejection", [
       "insert into step_set (visit_id, aircraft, panel, rework_of) values (1, 'G-ABCD', 'B', 2)",
     ])
     expect_refused("rework_is_of_its_own_panel", ["update step_set set rework_of = 2 where id = 4"])
