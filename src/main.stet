@@ -166,6 +166,13 @@ claim before jobs.save(_, _, was, now) inside db.change {
     and now == jobs.Job { ..was, status: now.status, visit_id: now.visit_id }
 }
 
+// Nothing is signed as good until the request's body has been checked for saying nothing.
+claim before signing.save_job(_, _, _, _) inside db.change { signing.check_says_nothing returned _ }
+
+claim before signing.save_set(_, _, _, now) inside db.change {
+  now.reason is not none or signing.check_says_nothing returned _
+}
+
 // A redo job is never canceled.
 claim before jobs.save(_, _, was, now) inside db.change {
   was.redo_of is none or now.status != :canceled
@@ -191,20 +198,40 @@ claim before signing.save_set(_, by, was, now) inside db.change {
     or (has_role(by.id, [:mechanic, :inspector]) and now.inspected_by == was.inspected_by)
 }
 
-// An inspector only adds work in a rejection.
+// Work is added by a planner or an inspector, and rework by an inspector alone.
 claim before access.jobs_to_add(by) inside db.change { may_add_work(by.id) }
 claim before access.needs_to_add(by) inside db.change { may_add_work(by.id) }
 claim before access.step_sets_to_add(by) inside db.change { may_add_work(by.id) }
-claim before access.step_sets_to_rework(by) inside db.change { is_rejecting(by.signer.id) }
-claim before access.rejections_to_add(by) inside db.change { is_rejecting(by.signer.id) }
+claim before access.step_sets_to_rework(by) inside db.change { may_reject(by.signer.id) }
+claim before access.rejections_to_add(by) inside db.change { may_reject(by.signer.id) }
 
-spec fn may_add_work(account: Int) -> Bool {
-  has_role(account, [:planner]) or is_rejecting(account)
+spec fn may_add_work(account: Int) -> Bool { has_role(account, [:planner, :inspector]) }
+spec fn may_reject(account: Int) -> Bool { has_role(account, [:inspector]) }
+
+// An inspector only does either once they've signed a rejection.
+claim before access.jobs_to_add(by) inside db.change { plans_or_rejects(by.id) }
+claim before access.needs_to_add(by) inside db.change { plans_or_rejects(by.id) }
+claim before access.step_sets_to_add(by) inside db.change { plans_or_rejects(by.id) }
+claim before access.step_sets_to_rework(by) inside db.change { has_rejected(by.signer.id) }
+claim before access.rejections_to_add(by) inside db.change { has_rejected(by.signer.id) }
+
+spec fn plans_or_rejects(account: Int) -> Bool {
+  has_role(account, [:planner]) or has_rejected(account)
 }
 
-spec fn is_rejecting(account: Int) -> Bool {
-  has_role(account, [:inspector]) and any signing.save_set(_, by, _, now) returned _ {
-    by.id == account and now.reason is not none
+spec fn has_rejected(account: Int) -> Bool {
+  any signing.save_set(_, by, _, now) returned _ { by.id == account and now.reason is not none }
+}
+
+// The only job that an inspector adds is the copy of one that was found behind the rejected sets.
+claim before jobs.insert(_, by, _, work) inside db.change {
+  has_role(by.id, [:planner]) or any rejections.listed_jobs returned listed {
+    any job in listed {
+      work.redo_of == job.id.value
+        and work.template == job.template
+        and work.title == job.title
+        and work.panels == job.panels
+    }
   }
 }
 

@@ -1,5 +1,6 @@
 // Keeps a visit's steps in line with its jobs. A planned or finished job has a `need` for each of
 // its panels, which names the set of steps that it relies on.
+import sql
 import server/db { Tx }
 import server/row
 import ./access { Assigner, Inspector, Planner }
@@ -23,6 +24,9 @@ pub fn join_steps(edit tx: Tx, by: Assigner, visit: Visit, job_id: Int, panels: 
 
 // Gives a rejected panel its rework set, which is the one that a new job behind it would get.
 pub fn add_rework(edit tx: Tx, inspector: Inspector, visit: Visit, rejected: StepSet) {
+  claim before add_set(_, _, home, panel) { home == visit and panel == rejected.panel }
+  claim if succeeds { save_rework(_, _, _, rejected) returned _ }
+
   sets = uninspected(edit tx, visit, [rejected.panel])
   set = steps.set_to_join(sets, rejected.panel)
     else add_set(edit tx, inspector.assigner(), visit, rejected.panel)
@@ -30,6 +34,11 @@ pub fn add_rework(edit tx: Tx, inspector: Inspector, visit: Visit, rejected: Ste
 }
 
 fn save_rework(edit tx: Tx, inspector: Inspector, set: StepSet, rejected: StepSet) {
+  // It changes no signature.
+  claim before Tx.save<access.StepSets, sql.Everyone, StepSet>(_, _, from, to) {
+    from == set and to == StepSet { ..set, rework_of: rejected.id }
+  }
+
   tx.save(access.step_sets_to_rework(inspector), set, StepSet { ..set, rework_of: rejected.id })
 }
 

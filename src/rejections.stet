@@ -32,6 +32,14 @@ type JobIds = List<Int> where it.size <= 100, "can't list more than 100 jobs"
 data NewRejection is Json { reason: Reason, jobs: JobIds? = none }
 
 fn reject(inspector: Inspector, edit tx: Tx, id: Int, new: NewRejection) -> SetView {
+  claim if succeeds {
+    any signing.save_set(_, _, _, saved) returned _ {
+      saved.reason == new.reason
+        and planning.add_rework(_, _, _, saved) returned _
+        and record(_, _, saved, _) returned _
+    }
+  }
+
   rejected = signing.sign_step(edit tx, inspector.signer, id, :rejection(new.reason))
   listed = listed_jobs(edit tx, rejected, new.jobs else [])
   visit = visits.find(edit tx, rejected.visit_id)

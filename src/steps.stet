@@ -196,7 +196,12 @@ pub fn sign(set: StepSet, sign_off: SignOff, signature: Signature, facts: Facts)
     result == match sign_off {
       :opening => StepSet { ..set, opened_by: signature.by, opened_at: signature.at }
       :closing => StepSet { ..set, closed_by: signature.by, closed_at: signature.at }
-      :inspection => StepSet { ..set, inspected_by: signature.by, inspected_at: signature.at }
+      :inspection => StepSet {
+        ..set,
+        inspected_by: signature.by,
+        inspected_at: signature.at,
+        reason: none,
+      }
       :rejection(reason) => StepSet {
         ..set,
         inspected_by: signature.by,
