@@ -1,8 +1,8 @@
 # Shared hangar access tasks
 
-An HTTP service, on Postgres, that merges the panel openings shared by maintenance jobs. Planners copy job templates into a visit, and the visit gets one *set* of steps for each panel: its opening, its closing and its inspection. As jobs are added, deferred, moved or canceled, needless sets are removed and fresh openings are added. Mechanics and inspectors sign the steps, and can ask which jobs are keeping a panel open.
+An HTTP service, on Postgres, that merges the panel openings shared by maintenance jobs. Planners copy job templates into a visit, and the visit gets one *set* of steps for each panel: its opening, its closing and its inspection. As jobs are added, deferred, moved or canceled, needless sets are removed and fresh openings are added. Mechanics and inspectors sign the steps, and can ask which jobs are keeping a panel open. An inspector can reject a panel, which then has rework until it passes.
 
-NOTES.md has the rules, and the questions that SPEC.md leaves open.
+NOTES.md has the rules, and the questions that are still open.
 
 ## Running it
 It needs Postgres 14 or later. Build it with `stet release`, and then:
@@ -11,6 +11,8 @@ It needs Postgres 14 or later. Build it with `stet release`, and then:
     kit/bin/with-database out/main &
 
 That serves http://127.0.0.1:8080 on a development database. In production, set `DATABASE_URL` and run `out/main` by itself, with `HOST`, `PORT` and `HOSTS` (the names that it answers to) as you need. It creates its own tables, and several copies can share a database. Each has 16 connections to it, unless you set `SQL_POOL`.
+
+When you upgrade from a build that has no rejections, stop all of its copies first, since it would take a rejected set for a passed one. It won't start again on the upgraded database.
 
 Once it's up, this plans two jobs behind one panel, opens it, and asks what's keeping it open:
 
@@ -46,56 +48,71 @@ Each takes a bearer token, apart from `GET /healthz`, which doesn't ask the data
 | | `POST /jobs/:id/move` `{visit_id}` | Plans it in another visit of the same aircraft |
 | Mechanic or inspector | `POST /step-sets/:id/opening` or `/closing` | Signs that step |
 | | `POST /jobs/:id/finish` | Signs the job as `finished`, while all of its panels are open |
-| Inspector | `POST /step-sets/:id/inspection` | Signs the inspection |
+| Inspector | `POST /step-sets/:id/inspection` | Passes the set |
+| | `POST /step-sets/:id/rejection` `{reason, jobs}` | Rejects it, in place of the inspection |
 | Anyone | `GET /aircraft/:aircraft/panels/:panel` | Says whether the panel is open, and which jobs keep it so |
+| | `GET /aircraft/:aircraft/rejections?status=` | Lists its `open` or `cleared` rejections, oldest first |
 | | `GET /visits/:id` | Counts the visit's unfinished jobs and unsigned steps |
 | | `GET /visits/:id/step-sets?panel=&next_step=` | Lists its sets. `next_step=closing` gives its open panels |
 | | `GET /visits/:id/jobs?panel=&status=` | Lists its jobs |
 | | `GET /accounts`, `/templates`, `/templates/:code`, `/visits?aircraft=`, `/jobs/:id` | Lists or shows those |
 
-- A panel, an aircraft or a template's code is 1 to 40 capital letters, digits and hyphens. A template has up to 200 panels. A title has up to 200 characters, and a person's name up to 100.
+- A panel, an aircraft or a template's code is 1 to 40 capital letters, digits and hyphens. A template has up to 200 panels. A title has up to 200 characters, and a person's name up to 100. A reason has up to 1,000, not all white space, and a rejection may list up to 100 `jobs`.
+- An opening, a closing, an inspection or a finish gets 400 unless its body is empty or `{}`.
 - A list has up to 100 `items`. Pass its `next` as `?after=` to get the rest.
 - A write that's repeated with the same `Idempotency-Key` header within a day is done once, apart from replacing a token.
-- A refusal is a 409 with an `error` and a `code`: `already_signed`, `out_of_order`, `panel_held`, `jobs_unfinished`, `own_work`, `panel_not_open`, `wrong_status`, `same_visit`, `other_aircraft` or `name_taken`.
+- A refusal is a 409 with an `error` and a `code`: `already_signed`, `out_of_order`, `panel_held`, `jobs_unfinished`, `own_work`, `panel_not_open`, `not_behind`, `redo_required`, `wrong_status`, `same_visit`, `other_aircraft` or `name_taken`.
+
+## Rejections
+- A set shows its `result` (`passed` or `rejected`), its `reason` and its `rework_of`, each null where it doesn't apply.
+- A rejection gives the visit a *rework set* for the panel: its unopened set if it has one, or else a new one. That's never removed as needless, and can be rejected in turn. Other visits can't open the panel until it has passed.
+- Whoever signed an opening, a closing or a job of the rejected sets can't pass or reject their rework. Whoever only rejected them can.
+- Each listed job must have been finished behind the set, or behind a rejected set that led to it. It stays finished, and the visit gets a *redo job*: a planned copy that names it in `redo_of`. If it has an unfinished one already, that's shared. A redo job can be deferred, resumed or moved, but not canceled.
+- A rejection is `cleared` once its panel has passed and its `redo_jobs` are finished. The list also has its `step_set_id`, `visit_id`, `panel`, `reason`, `signed_by` and `signed_at`.
 
 ## What's proved, checked and tested
 **Proved of every route,** including any that's added later (the claims in src/main.stet). Each is about the rows that the route has read:
 - A route changes a job or a step only after locking the aircraft that it found for that job, set or visit. It reads the job or the set again after the wait, and only then the other jobs and sets that a signature depends on.
-- A panel isn't closed while a job behind it is unfinished, or opened while an earlier opening of it hasn't been inspected.
-- Nobody inspects a set whose opening, closing or jobs they signed.
+- A panel isn't closed while a job behind it is unfinished, or opened while another set holds it.
+- Nobody passes or rejects a set if they signed its opening, its closing or one of its jobs, or those of a rejected set that led to it.
 - A job is signed only while it's planned and each of its panels is open.
 - A signature is in the caller's name. It replaces no other, and changes nothing else in its row.
-- A finished or a canceled job is never changed, and an opened set is never removed, so it keeps its closing.
-- Only a planner writes templates, visits or the plan, only a mechanic or an inspector signs, and only an inspector inspects. The role is looked up by the caller's account and token, after taking that account's lock.
+- A finished or a canceled job is never changed, and an opened set is never removed, so it keeps its closing. A rework set is never removed, and a redo job is never canceled.
+- Only a mechanic or an inspector signs, and only an inspector passes or rejects. Only a planner writes templates, visits or the plan, except that an inspector who has just signed a rejection adds steps, and copies of the jobs that were found for it. The role is looked up by the caller's account and token, after taking that account's lock.
 - Nothing is written except by the functions that src/main.stet lists.
 
 A server that refused everything would keep those. So it's also **proved of the decisions** in src/steps.stet, src/job_status.stet and `signing.sign_job` that:
 - If a set's earlier steps were signed in order, no step can be skipped, and its next is refused only for the reasons above.
-- A planned job can be finished whenever its panels are open, and a planned or a deferred one can be canceled.
-- Of the sets that a job has left, exactly the unopened ones that no job needs are chosen for removal.
+- A planned job can be finished whenever its panels are open, and the status of a planned or a deferred one allows canceling it. That only a redo job is then refused is tested.
+- Of the sets that a job has left, exactly the unopened ones that no job needs, and that aren't rework, are chosen for removal.
 - The set that's chosen for a new job is an unclosed one for its own panel, whenever there is one.
 
-**The proofs stop at the SQL.** They know which function was called with which values, and not which rows its statement reads, writes or locks. So it's only tested that a query finds all of a set's jobs, a job's sets or an account's role, that each function which writes keeps to its own rows, and that the locks make others wait. They take it that sign-in found the right account, and that a job, a set or a visit never changes aircraft, which the database checks. They don't cover the replies, or that a job's chosen sets are the ones that are saved for it.
+It's **proved of the rejection route** that it only succeeds after saving the caller's reason, marking a set as its rework and adding it to the list.
+
+**The proofs stop at the SQL.** They know which function was called with which values, and not which rows its statement reads, writes or locks. So it's only tested that a query finds all of a set's jobs, a job's sets, the set that holds a panel, the rejected sets that led to a rework set, a rejection's listed jobs or an account's role, that each function which writes keeps to its own rows, and that the locks make others wait. They take it that sign-in found the right account, and that a job, a set or a visit never changes aircraft, which the database checks. They don't cover the replies, or that a job's chosen sets are the ones that are saved for it.
 
 **Checked by the database at every commit** (src/database.stet), whichever route or program writes:
 - Signed steps, signed jobs and canceled jobs aren't deleted or changed. A closing is in the same row as its opening.
 - A signed job stays behind the sets that it was signed behind.
 - No closed set has an unfinished job, and no inspector has signed the same set's other steps or its jobs.
-- A planned or a finished job has a set for each of its panels, and for no other. A deferred or a canceled one has none. A visit has at most one unclosed set for a panel, and no unopened set without a job.
-- A set's steps are signed in order, and a job only while its panels are open. An aircraft's panel has one uninspected opening at a time.
+- A planned or a finished job has a set for each of its panels, and for no other. A deferred or a canceled one has none. A visit has at most one unclosed set for a panel, and no unopened set without a job, unless it's rework.
+- A set's steps are signed in order, and a job only while its panels are open. An aircraft's panel has one uninspected opening or rework set at a time.
 - A job keeps its panels, and no job, set or visit changes aircraft.
+- A set that's being rejected gets a rework set and a place in the list. Neither is deleted, and its reason and redo jobs don't change. Nobody inspects rework who worked on a set that led to it.
+- A redo job isn't canceled or deleted, and a job has one unfinished redo job at most.
 
-**Only tested,** besides the SQL: who may call the other routes, that the admin waits for an account's writes, the answers to reads, a signature's time, retries, and that tokens stay secret.
+**Only tested,** besides the SQL: who may call the other routes, that the admin waits for an account's writes, the answers to reads (including when a rejection is cleared), that each listed job gets or shares a redo job, which bodies are refused, a signature's time, retries, and that tokens stay secret.
 
 | Test | What it does |
 |-|-|
 | src/model.tests | Compares the server with a plain model after each request of three random days, with two aircraft and people who change roles |
+| src/rejections.tests, src/redo.tests, src/follow_up.tests | Follow rejections through their rework and redo jobs, and upgrade a database from before them |
 | src/locks.tests | Holds an aircraft's lock and queues pairs of requests behind it. Both have to wait, and end as if they had been sent in turn |
 | src/races.tests | Races people against each other, crashes the server and loses its replies |
 | src/lost_access.tests | Takes a token or a role away during each kind of write. Nothing may be saved once the admin has been answered |
 | src/access.tests | Tries every route in every role, and compares the hangar's tables before and after each kind of signature |
 | src/accounts.tests | Looks for a token in the log, in what's sent to the database and in other people's replies |
 | src/database.tests | Sends the database writes that break its rules |
-| test/busy_hangar.py | Loads two real copies of the server at once |
+| test/busy_hangar.py | Loads two real copies of the server at once, and sends the largest rejection |
 
 "Own work" goes by account, so the admin has to give each person just one.
