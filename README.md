@@ -76,7 +76,7 @@ Each takes a bearer token, apart from `GET /healthz`, which doesn't ask the data
 - A panel isn't closed while a job behind it is unfinished, or opened while another set holds it.
 - Nobody passes or rejects a set if they signed its opening, its closing or one of its jobs, or those of a rejected set that led to it.
 - A job is signed only while it's planned and each of its panels is open.
-- A signature is in the caller's name. It replaces no other, and changes nothing else in its row.
+- A signature is in the caller's name. It replaces no other, and changes nothing else in its row but for a rejection's reason.
 - A finished or a canceled job is never changed, and an opened set is never removed, so it keeps its closing. A rework set is never removed, and a redo job is never canceled.
 - Only a mechanic or an inspector signs, and only an inspector passes or rejects. Only a planner writes templates, visits or the plan, except that an inspector who has just signed a rejection adds steps, and copies of the jobs that were found for it. The role is looked up by the caller's account and token, after taking that account's lock.
 - Nothing is written except by the functions that src/main.stet lists.
