@@ -1,10 +1,11 @@
 # Notes
 
 ## Open questions
-The ticket on rejections leaves these open. Each has the answer that the program gives today.
+The ticket on call-offs asks that the visit have no work left. In these cases that would break a rule below, so the rule wins. The call-off gets 200 and does all the rest, and its `work_left` counts what's still to be signed.
 
-- **May someone whose job had to be redone inspect the redo job's other sets?** Yes, if they signed nothing behind those. Earlier work only counts against a rework set, and not against an ordinary set that the redo job gets for another panel or in another visit.
-- **Does a repeated id count toward a rejection's 100?** Yes, as a repeated panel does toward a template's 200. A list of 101 gets 400, whatever is in it.
+- **Should a panel that has been opened keep its closing and its inspection?** It does (rules 1 and 3), or the aircraft could leave with a panel off or uninspected.
+- **Should a rejected panel keep its rework set, even an unopened one?** It does (rule 12).
+- **Should an unfinished redo job stay, or should the whole call-off get `redo_required`?** It stays as it was, with its steps if it's planned, and isn't in `jobs_canceled` (rules 5 and 14). A planner can then defer or move it. `work_left` doesn't count a deferred one, but its rejection stays open.
 
 ## Rules that must always hold
 1. A panel that has been opened always has a closing task, even if every job behind it is canceled.
@@ -21,7 +22,9 @@ The ticket on rejections leaves these open. Each has the answer that the program
 12. A rejected panel has rework left to sign until an inspection passes it, whatever happens to its jobs.
 13. A rejection is never changed or deleted, and stays open until its panel has passed and its redo jobs are finished.
 14. A redo job is never canceled, and a job has at most one unfinished redo job.
-15. An opening, closing, inspection or finish whose body is neither empty nor `{}` signs nothing.
+15. An opening, closing, inspection or finish whose body is neither empty nor `{}` signs nothing, and such a call-off cancels nothing.
+16. A call-off takes effect all at once. If it's refused or fails, nothing changes.
+17. Calling off a visit changes no job or step of another visit.
 
 ## Other rules
 - Canceling a job is final. To get the work back, copy its template again.
@@ -34,7 +37,7 @@ The ticket on rejections leaves these open. Each has the answer that the program
 - Accounts, templates, visits and jobs are never deleted, and two accounts can't have the same name.
 - Changing someone's role or token waits for their writes that are under way, which go first. If that wait runs out of time, the admin gets an error and has to try again. A read that has begun may still be answered.
 - The admin has no account, and the admin's token can neither plan nor sign.
-- A signature's `{}` may have JSON's white space in or around it, and any content type. A body of white space alone gets 400.
+- A signature's or a call-off's `{}` may have JSON's white space in or around it, and any content type. A body of white space alone gets 400.
 - A rejection's reason is kept as it was sent. Zero-width spaces count as white space, and a reason with a NUL gets 400.
 - A rejection gets an inspection's refusals before `not_behind`. A `jobs` of null lists none.
 - A job whose redo job is finished gets a new one if it's listed again, and a finished redo job can be listed itself. Canceling a finished one gets `wrong_status`, like any finished job.
@@ -43,6 +46,8 @@ The ticket on rejections leaves these open. Each has the answer that the program
 ### Settled by the owner
 - The inspection comes after the closing. Every set has all three steps, and there's no "OK to close" step.
 - An inspector's own work is the set's opening, its closing and any job that was signed behind it. For a rework set, it's also those of every rejected set that led to it. Rejecting isn't work.
+- Earlier work counts only against a rework set, and not against an ordinary set that a redo job gets for another panel or in another visit.
+- A repeated id counts toward a rejection's 100 jobs, so a list of 101 gets 400, whatever is in it.
 - Every closing is inspected, even if a new job needs the panel. The fresh opening waits until it has been passed or rejected.
 - A deferred or moved job isn't unfinished in the visit that it has left. It keeps none of its panels open, and gets steps again when it's resumed or arrives in another visit. A redo job keeps its rejections open wherever it is.
 - Two visits of one aircraft can't work behind the same panel at once. The second opening waits until an inspection has passed the panel. If two visits wait for each other's panels, a planner moves or defers one of the jobs.
