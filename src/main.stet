@@ -19,6 +19,7 @@ import ./steps
 import ./jobs
 import ./visits
 import ./templates
+import ./bodies
 
 // ## Locks
 
@@ -167,10 +168,10 @@ claim before jobs.save(_, _, was, now) inside db.change {
 }
 
 // Nothing is signed as good until the request's body has been checked for saying nothing.
-claim before signing.save_job(_, _, _, _) inside db.change { signing.check_says_nothing returned _ }
+claim before signing.save_job(_, _, _, _) inside db.change { bodies.check_says_nothing returned _ }
 
 claim before signing.save_set(_, _, _, now) inside db.change {
-  now.reason is not none or signing.check_says_nothing returned _
+  now.reason is not none or bodies.check_says_nothing returned _
 }
 
 // A redo job is never canceled.

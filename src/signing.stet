@@ -5,6 +5,7 @@ import server/db { Tx }
 import server/http
 import server/verbs { Verbs }
 import ./access { Inspector, Login, Signer }
+import ./bodies
 import ./jobs { Job }
 import ./step_sets { SetView }
 import ./steps { JobGroup, Refusal, SignOff, Signature, StepSet }
@@ -16,12 +17,9 @@ pub fn add_routes(edit router: http.Router<Login>) {
   router.change("POST /step-sets/:id/inspection", sign_inspection)
 }
 
-// Fails with 400 unless the body is empty or {}. Whoever sends {"result": "failed"} doesn't mean to
-// sign the work as good.
+// Whoever sends {"result": "failed"} doesn't mean to sign the work as good.
 fn check_says_nothing(body: http.Body) {
-  if body.bytes.is_empty() { return }
-  if body.bytes.trim().strip_prefix(`{`) is some(rest) and rest.trim() == `}`.bytes { return }
-  fail error.bad_request("A signature's body has to be empty or \{}.")
+  bodies.check_says_nothing(body, "A signature's body has to be empty or \{}.")
 }
 
 fn sign_opening(signer: Signer, edit tx: Tx, id: Int, body: http.Body) -> SetView {
