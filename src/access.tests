@@ -25,6 +25,8 @@ fn set_up_aircraft(name: Str) -> Customer {
   aircraft = name.upper_ascii()
   hangar = Hangar { pat, mo, ida, visit: scene.add_visit(pat, aircraft) }
 
+  expect hangar.call_off().status() == 200
+
   // A is inspected, B is closed, C is open with no job left, D is kept open, and E is unopened.
   (done, dropped) = (hangar.add_job(["A", "B"]), hangar.add_job(["C"]))
   (wavering, moved) = (hangar.add_job(["E"]), hangar.add_job(["A", "E"]))

@@ -83,10 +83,12 @@ test "nobody else can tell anything about a person's token" {
       _ = worlds.secretly(owner: ann, outsiders, () => admin().delete("/accounts/1/token"))
       expect outsiders.map(other => scene.sign(other, 1, "inspection").status()) == [403, 200, 401]
 
-      // The test can't make up a signature's body, so it's shown these too.
+      // The test can't make up a signature's or a call-off's body, so it's shown these too.
       expect outsiders.map(other => scene.sign(other, 2, "opening").status()) == [403, 200, 401]
       expect outsiders.map(other => scene.finish(other, 2).status()) == [403, 200, 401]
       expect outsiders.map(other => scene.reject(other, 3).status()) == [403, 200, 401]
+      expect outsiders.map(other => other.post("/visits/1/call-off", "").status())
+        == [200, 403, 401]
     },
   )
 }

@@ -163,7 +163,7 @@ fn replan(edit tx: Tx, planner: Planner, id: Int, action: Action, moves_to: Int?
   visit = if moves_to is some(visit_id) { destination(edit tx, home, visit_id) } else { home }
   changed = Job { ..job, status, visit_id: visit.id.value }
 
-  planning.leave_steps(edit tx, planner, id)
+  planning.leave_steps(edit tx, planner, [id])
   save(edit tx, planner, job, changed)
   if status == :planned {
     planning.join_steps(edit tx, planner.assigner(), visit, id, job.panels)

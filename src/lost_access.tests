@@ -102,6 +102,7 @@ fn writes() -> List<Write> {
       id: "1",
       body: `{"template":"JOB"}`,
     },
+    Write { role: :planner, method: "POST", route: "/visits/:id/call-off", id: "1" },
     Write { role: :planner, method: "POST", route: "/jobs/:id/defer", id: "1" },
     Write { role: :planner, method: "POST", route: "/jobs/:id/resume", id: "3" },
     Write { role: :planner, method: "POST", route: "/jobs/:id/cancel", id: "1" },

@@ -9,6 +9,7 @@ import server/db { Db }
 import server/http
 import ./access { Login }
 import ./accounts
+import ./call_off
 import ./database
 import ./panels
 import ./rejections
@@ -45,6 +46,7 @@ claim never uses Db.write except [
   visits.add_visit,
   jobs.insert,
   jobs.save,
+  call_off.cancel,
   planning.add_rework,
   planning.join_steps,
   planning.leave_steps,
@@ -55,7 +57,7 @@ claim never uses Db.write except [
 
 // Only these functions write jobs and steps, so a new route has to keep the claims about them.
 claim never uses access.jobs_to_add except [jobs.insert]
-claim never uses access.jobs_for except [jobs.save]
+claim never uses access.jobs_for except [jobs.save, call_off.cancel]
 claim never uses access.jobs_to_sign except [signing.save_job]
 claim never uses access.step_sets_to_sign except [signing.save_set]
 claim never uses access.step_sets_to_add except [planning.add_set]
@@ -75,7 +77,25 @@ claim before planning.add_rework(_, _, visit, _) inside db.change { is_locked(vi
 claim before jobs.save(_, _, was, _) inside db.change { jobs.lock returned was }
 claim before signing.save_job(_, _, was, _) inside db.change { jobs.lock returned was }
 claim before signing.save_set(_, _, was, _) inside db.change { step_sets.lock returned was }
-claim before planning.leave_steps(_, _, id) inside db.change { jobs.lock(_, id) returned _ }
+claim before call_off.cancel(_, _, ids) inside db.change { are_called_off(ids) }
+
+claim before planning.leave_steps(_, _, ids) inside db.change {
+  are_called_off(ids) or any jobs.lock(_, id) returned _ { ids == [id] }
+}
+
+// Each of these jobs was found in a visit after that was locked. None is finished, canceled or a
+// redo job.
+spec fn are_called_off(ids: [Int]) -> Bool {
+  any call_off.unfinished_jobs returned found {
+    every id in ids {
+      any job in found {
+        job.id == id and job.status is :planned | :deferred and job.redo_of is none
+      }
+    }
+  }
+}
+
+claim before call_off.unfinished_jobs(_, visit) inside db.change { visits.lock returned visit }
 
 // The visit was locked, or one of its sets was.
 spec fn is_locked(visit: visits.Visit) -> Bool {
@@ -253,6 +273,7 @@ fn add_routes(edit router: http.Router<Login>) {
   templates.add_routes(edit router)
   visits.add_routes(edit router)
   jobs.add_routes(edit router)
+  call_off.add_routes(edit router)
   step_sets.add_routes(edit router)
   signing.add_routes(edit router)
   rejections.add_routes(edit router)

@@ -56,8 +56,8 @@ fn add_set(edit tx: Tx, by: Assigner, visit: Visit, panel: Str) -> StepSet {
     """))
 }
 
-// Takes a job off its steps, and removes those that this leaves needless.
-pub fn leave_steps(edit tx: Tx, planner: Planner, job_id: Int) {
+// Takes jobs off their steps, and removes those that this leaves needless.
+pub fn leave_steps(edit tx: Tx, planner: Planner, job_ids: [Int]) {
   // What's removed is chosen from the rows as they're read here, which is after the lock.
   claim before remove_sets(_, _, removed) {
     any steps.needless(sets, needed) returned chosen {
@@ -68,7 +68,9 @@ pub fn leave_steps(edit tx: Tx, planner: Planner, job_id: Int) {
   }
 
   (needs, all_sets) = (access.needs_for(planner), access.step_sets())
-  left = tx.execute_all<Int>("delete from {needs} where job_id = {job_id} returning step_set_id")
+  left = Set.of(
+    tx.execute_all<Int>("delete from {needs} where job_id = any({job_ids}) returning step_set_id")
+  ).keys()
   sets = tx.all<StepSet>("select * from {all_sets} where id = any({left})")
   needed = tx.all<Int>("""
     select id from {all_sets}

@@ -69,6 +69,8 @@ pub fn Hangar.move(self, job: Int, visit: Int) -> Reply {
   @pat.post("/jobs/{job}/move", json.object().put("visit_id", visit).finish())
 }
 
+pub fn Hangar.call_off(self) -> Reply { @pat.post("/visits/{@visit}/call-off", "") }
+
 // Signs a step of the visit's latest set for this panel.
 pub fn Hangar.sign(self, signer: TestClient, panel: Str, step: Str) -> Reply {
   sign(signer, @latest_set(panel), step)

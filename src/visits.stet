@@ -62,11 +62,15 @@ fn list_visits(_: SignedIn<Login>, filter: Filter, paging: owned.Wanted<100>) ->
   db.page<Visit>(rows, "id", paging.page())
 }
 
-data WorkLeft is Json, Row { jobs: Int, openings: Int, closings: Int, inspections: Int }
-data Progress is Json { visit: format.Flat<Visit>, work_left: WorkLeft }
+pub data WorkLeft is Json, Row { jobs: Int, openings: Int, closings: Int, inspections: Int }
+pub data Progress is Json { visit: format.Flat<Visit>, work_left: WorkLeft }
 
 fn show_visit(_: SignedIn<Login>, edit tx: Tx, id: Int) -> Progress {
-  visit = find(edit tx, id)
+  progress(edit tx, find(edit tx, id))
+}
+
+pub fn progress(edit tx: Tx, visit: Visit) -> Progress {
+  id = visit.id
   work_left = row.required(tx.one<WorkLeft>("""
     select
       (select count(*) from {access.jobs()} where visit_id = {id} and status = 'planned') as jobs,

@@ -1,0 +1,51 @@
+// A planner cancels a visit's jobs all at once. That leaves what canceling each in turn would: an
+// opened panel's steps, a rework set, and a redo job with its steps.
+import format
+import json { Json }
+import sql { Row }
+import server/db { Tx }
+import server/http
+import server/verbs { Verbs }
+import ./access { Login, Planner }
+import ./bodies
+import ./job_status { Status }
+import ./planning
+import ./visits { Progress, Visit }
+
+pub fn add_routes(edit router: http.Router<Login>) {
+  router.change("POST /visits/:id/call-off", call_off_visit)
+}
+
+data CalledOff is Json { progress: format.Flat<Progress>, jobs_canceled: Int }
+
+fn call_off_visit(planner: Planner, edit tx: Tx, id: Int, body: http.Body) -> CalledOff {
+  // Whoever sends {"jobs": [1]} doesn't mean to lose the whole visit.
+  bodies.check_says_nothing(body, "A call-off's body has to be empty or \{}.")
+
+  visit = visits.lock(edit tx, id)
+  job_ids = to_cancel(unfinished_jobs(edit tx, visit))
+  planning.leave_steps(edit tx, planner, job_ids)
+  cancel(edit tx, planner, job_ids)
+  CalledOff { progress: format.Flat(visits.progress(edit tx, visit)), jobs_canceled: job_ids.size }
+}
+
+// Just what decides whether a job can be canceled, since a visit may have thousands.
+data JobState is Row { id: Int, status: Status, redo_of: Int? }
+
+fn unfinished_jobs(edit tx: Tx, visit: Visit) -> List<JobState> {
+  tx.all<JobState>("""
+    select id, status, redo_of from {access.jobs()}
+    where visit_id = {visit.id} and status in ('planned', 'deferred')
+    """)
+}
+
+// The ids of the jobs that a planner may cancel.
+fn to_cancel(jobs: [JobState]) -> List<Int> {
+  jobs
+    .filter(job => job_status.after(job.status, :cancel) == :canceled and job.redo_of is none)
+    .map(job => job.id)
+}
+
+fn cancel(edit tx: Tx, planner: Planner, job_ids: [Int]) {
+  tx.execute("update {access.jobs_for(planner)} set status = 'canceled' where id = any({job_ids})")
+}
