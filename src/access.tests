@@ -25,8 +25,6 @@ fn set_up_aircraft(name: Str) -> Customer {
   aircraft = name.upper_ascii()
   hangar = Hangar { pat, mo, ida, visit: scene.add_visit(pat, aircraft) }
 
-  expect hangar.call_off().status() == 200
-
   // A is inspected, B is closed, C is open with no job left, D is kept open, and E is unopened.
   (done, dropped) = (hangar.add_job(["A", "B"]), hangar.add_job(["C"]))
   (wavering, moved) = (hangar.add_job(["E"]), hangar.add_job(["A", "E"]))
@@ -42,6 +40,10 @@ fn set_up_aircraft(name: Str) -> Customer {
   for set in [hangar.latest_set("F"), hangar.latest_set("G")] {
     expect scene.reject(ida, set, [botched]).status() == 200
   }
+
+  withdrawn = Hangar { ..hangar, visit: scene.add_visit(pat, aircraft) }
+  _ = withdrawn.add_job(["E"])
+  expect withdrawn.call_off().status() == 200
 
   _ = (mo.get("/aircraft/{aircraft}/panels/D"), mo.get("/templates/JOB"))
   _ = scene.put_template(pat, "OTHER", [])
@@ -90,8 +92,12 @@ fn changed_by(account: Int, signed: Str, request: fn() -> Reply) -> List<Text> {
   scenarios.wait(1m)
   before = scene.stored_values()
   reply = request()
-  after = scene.stored_values()
   expect reply.int_at("{signed}_by") == account and reply.is_time_near("{signed}_at", 0s)
+  changed_since(before)
+}
+
+fn changed_since(before: Map<Text, Text?>) -> List<Text> {
+  after = scene.stored_values()
   places = Set.of(before.keys() + after.keys()).keys()
   places.filter(place => before.get(place) != after.get(place)).sorted()
 }
@@ -135,6 +141,23 @@ test "a rejection changes no other row, but for the set that becomes its rework"
       "step_set {set} reason",
       "step_set {hangar.latest_set("E")} rework_of",
     ]
+  })
+}
+
+test "a call-off changes no row but its own jobs' statuses and their unsigned steps" {
+  with_crew(() => {
+    // The aircraft's other visits have jobs and sets in every state, and some are for panel E.
+    _ = (set_up_aircraft("same"), set_up_aircraft("other"))
+    (pat, mo, ida) = (crew_member("planner"), crew_member("mechanic"), crew_member("inspector"))
+    hangar = Hangar { pat, mo, ida, visit: scene.add_visit(pat, "SAME") }
+    (job, deferred) = (hangar.add_job(["E"]), hangar.add_job(["D"]))
+    (set, _) = (hangar.latest_set("E"), hangar.replan(deferred, "defer"))
+
+    before = scene.stored_values()
+    expect hangar.call_off().int_at("jobs_canceled") == 2
+    steps = ["step_set {set} ", "need {job}/E "]
+    expect changed_since(before).filter(place => not steps.any(row => place.starts_with(row)))
+      == ["job {job} status", "job {deferred} status"]
   })
 }
 

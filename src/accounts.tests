@@ -77,7 +77,7 @@ test "nobody else can tell anything about a person's token" {
       job = hangar.add_job(["A", "B"])
       _ = (scene.sign(ann, 1, "opening"), hangar.add_job(["B"]), hangar.replan(job, "defer"))
       expect scene.sign(ann, 1, "closing").status() == 200
-      _ = hangar.do_job(["C"])
+      (_, spare) = (hangar.do_job(["C"]), hangar.next_visit())
 
       outsiders = [pat, ida, anonymous()]
       _ = worlds.secretly(owner: ann, outsiders, () => admin().delete("/accounts/1/token"))
@@ -87,7 +87,7 @@ test "nobody else can tell anything about a person's token" {
       expect outsiders.map(other => scene.sign(other, 2, "opening").status()) == [403, 200, 401]
       expect outsiders.map(other => scene.finish(other, 2).status()) == [403, 200, 401]
       expect outsiders.map(other => scene.reject(other, 3).status()) == [403, 200, 401]
-      expect outsiders.map(other => other.post("/visits/1/call-off", "").status())
+      expect outsiders.map(other => other.post("/visits/{spare.visit}/call-off", "").status())
         == [200, 403, 401]
     },
   )
