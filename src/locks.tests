@@ -20,6 +20,7 @@ type Request =
   | resume
   | cancel
   | move
+  | call_off
   | open
   | open_in_second_visit
   | finish
@@ -34,6 +35,7 @@ fn Bay.send(self, request: Request) -> Reply {
     :add => pat.post("/visits/{visit}/jobs", `{"template":"JOB"}`)
     :defer | :resume | :cancel => @first.replan(@job, request.name)
     :move => @first.move(@job, @second.visit)
+    :call_off => @first.call_off()
     :open => scene.sign(mo, @set, "opening")
     :open_in_second_visit => scene.sign(mo, @second_set, "opening")
     :finish => scene.finish(mo, @job)
@@ -103,10 +105,10 @@ fn Bay.send_while_locked(self, aircraft: Str, requests: [Request]) -> List<(Repl
 // Each is a history, and the requests that can succeed after it.
 fn stages() -> List<(List<Request>, List<Request>)> {
   [
-    ([], [:add, :defer, :cancel, :move, :open, :open_in_second_visit]),
-    ([:open], [:add, :defer, :cancel, :move, :finish]),
-    ([:open, :defer], [:add, :resume, :cancel, :move, :close]),
-    ([:open, :defer, :close], [:add, :resume, :cancel, :move, :inspect, :reject]),
+    ([], [:add, :defer, :cancel, :move, :call_off, :open, :open_in_second_visit]),
+    ([:open], [:add, :defer, :cancel, :move, :call_off, :finish]),
+    ([:open, :defer], [:add, :resume, :cancel, :move, :call_off, :close]),
+    ([:open, :defer, :close], [:add, :resume, :cancel, :move, :call_off, :inspect, :reject]),
     ([:open, :finish, :close], [:add, :reject_with_job]),
   ]
 }

@@ -91,6 +91,38 @@ test "two rejections that list a job at once share its redo job" {
   })
 }
 
+test "a job that's finished as its visit is called off is either finished or counted as canceled" {
+  with_hangar(hangar => {
+    job = hangar.add_job([])
+    (finish, call_off) = simulate(
+      only: [],
+      () => tasks.all(() => scene.finish(hangar.mo, job), () => hangar.call_off()),
+    )
+
+    outcome = (hangar.mo.get("/jobs/{job}").text_at("status"), call_off.int_at("jobs_canceled"))
+    if finish.status() == 200 {
+      expect outcome == ("finished", 0)
+    } else {
+      expect outcome == ("canceled", 1) and scene.refusal(finish) == "wrong_status"
+    }
+  })
+}
+
+test "whatever fails, a call-off is saved whole or not at all, and its retry has the full count" {
+  set_time_limit(5m)
+  with_hangar(hangar => {
+    retrying = Hangar { ..hangar, pat: hangar.pat.with_header("idempotency-key", "call off") }
+    _ = (hangar.add_job(["A"]), hangar.add_job(["A", "B"]))
+    before = scene.stored_values()
+    reply = simulate(() => retrying.call_off())
+    expect hangar.work_left() == [0, 0, 0, 0]
+      or (scene.stored_values() == before and reply.end is not :status(200))
+
+    expect retrying.call_off().int_at("jobs_canceled") == 2
+    expect hangar.work_left() == [0, 0, 0, 0]
+  })
+}
+
 test "whatever fails, a rejection is saved with all of its rework or not at all, and only once" {
   set_time_limit(5m)
   with_hangar(hangar => {
