@@ -86,6 +86,19 @@ fn Model.sets(self, visit: Int, panel: Str) -> List<Int?> {
   sets
 }
 
+// Returns how many jobs it canceled.
+fn Model.call_off(edit self, visit: Int) -> Int {
+  var count = 0
+  for edit job in @jobs {
+    if job.visit == visit and job.status[..] is "planned" | "deferred" and job.redo_of is none {
+      job.status = "canceled"
+      count += 1
+    }
+  }
+
+  count
+}
+
 // Each of these returns "ok", or the code of the refusal.
 
 fn Model.replan(edit self, at: Int, action: Str) -> Str {
@@ -372,6 +385,11 @@ fn Day.attempt(edit self, task: Task, person: Int) -> (Reply, Text) {
     }
     "defer" | "resume" | "cancel" => (planning.replan(job + 1, action), @model.replan(job, action))
     "move" => (planning.move(job + 1, visit), @model.move(job, visit))
+    "call-off" => {
+      (reply, count) = (Hangar { ..planning, visit }.call_off(), @model.call_off(visit))
+      if reply.status() == 200 { expect reply.int_at("jobs_canceled") == count }
+      (reply, "ok")
+    }
     "finish" => (scene.finish(client, job + 1), @model.finish(job, person))
     else => {
       id = client.get("/visits/{visit}/step-sets?panel={panel}").int_at("items.{set}.id")
@@ -404,10 +422,15 @@ fn Day.attempt_rejection(edit self, task: Task, person: Int, id: Int, set: Int?)
   (reply, outcome)
 }
 
-// Tries one task, and returns its action if it succeeded, or else why it was refused.
-fn Day.work(edit self) -> Text {
+fn Day.next_task(edit self, may_call_off: Bool) -> Task {
   (visit, panel) = (pick(edit @rng, visits), pick(edit @rng, panels))
-  task = if @rng.below(2) == 0 { @due_task(visit, panel) } else { @any_task(visit, panel) }
+  if may_call_off and @rng.below(10) == 0 { return Task { action: "call-off", visit, panel } }
+  if @rng.below(2) == 0 { @due_task(visit, panel) } else { @any_task(visit, panel) }
+}
+
+// Tries one task, and returns its action if it succeeded, or else why it was refused.
+fn Day.work(edit self, may_call_off: Bool) -> Text {
+  task = @next_task(may_call_off)
   person = @pick_person(task)
   before = copy @model
   (reply, expected) = @attempt(task, person)
@@ -451,14 +474,16 @@ test "the server agrees with a plain model" {
     }
 
     var outcomes = Set<Text>()
-    for _ in 0..600 {
+    for turn in 0..800 {
       if day.rng.below(15) == 0 { day.change_a_role() }
-      outcomes.add(day.work())
+
+      // Call-offs come late in the day, so that rework and redo jobs can build up first.
+      outcomes.add(day.work(may_call_off: turn >= 600))
       day.expect_agreement()
     }
 
-    // The day was long enough for each of the 10 actions to succeed, and for all 12 refusals.
-    expect outcomes.size == 22
+    // The day was long enough for each of the 11 actions to succeed, and for all 12 refusals.
+    expect outcomes.size == 23
   })
 }
 
