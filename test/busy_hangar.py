@@ -2,7 +2,7 @@
 """Two real copies of the server share a database, while many people work on one aircraft at once.
 
 Every request has to succeed. Then signatures race changes of plan, and the largest job goes through
-each route, as does the largest rejection. JOBS sets the size.
+each route, as do the largest rejection and a heavy check's call-off. JOBS sets the size.
 """
 import http.client
 import json
@@ -166,6 +166,22 @@ def reject_most_jobs(crew, aircraft, templates):
     assert (left["jobs"], left["openings"]) == (len(jobs), len(sets)), left
 
 
+def call_off(crew, aircraft, templates, count, panels):
+    """Plans `count` jobs behind `panels` panels in all, and calls them all off with one request."""
+    planner = crew[0]
+    visit = "/visits/%d" % call(planner, "POST", "/visits", {"aircraft": aircraft, "title": "Withdrawn"})["id"]
+
+    def add(n):
+        call(planner, "POST", f"{visit}/jobs", {"template": templates[n % len(templates)]})
+
+    at_once("add", add, range(count))
+    assert call(planner, "GET", visit)["work_left"]["openings"] == panels
+    [reply] = at_once("call off", lambda path: call(planner, "POST", path), [f"{visit}/call-off"])
+    assert reply["jobs_canceled"] == count and set(reply["work_left"].values()) == {0}, reply
+    assert [job["status"] for job in every(f"{visit}/jobs")] == ["canceled"] * count
+    assert every(f"{visit}/step-sets") == []
+
+
 def run():
     crew = [add_person(role) for role in ("planner", "mechanic", "inspector")]
     rng = random.Random(1)
@@ -184,9 +200,16 @@ def run():
     panels = [f"{n:040}" for n in range(200)]
     call(crew[0], "PUT", f"/templates/{longest}", {"title": "\U0001f6e9" * 200, "panels": panels})
     work_through(crew, longest, [longest], max(8, JOBS // 35))
+    call_off(crew, longest, [longest], count=8, panels=200)
 
     print("The largest rejection:")
     reject_most_jobs(crew, "G-REDO", [longest] * 100)
+
+    print("A heavy check:")
+    zones = [f"ZONE{n}" for n in range(60)]
+    for n, code in enumerate(zones):
+        call(crew[0], "PUT", f"/templates/{code}", {"title": code, "panels": [f"Z{n}-{k}" for k in range(5)]})
+    call_off(crew, "G-GONE", zones, count=1500, panels=300)
 
 
 servers = []
