@@ -19,6 +19,19 @@ pub fn add_routes(edit router: http.Router<Login>) {
 data CalledOff is Json { progress: format.Flat<Progress>, jobs_canceled: Int }
 
 fn call_off_visit(planner: Planner, edit tx: Tx, id: Int, body: http.Body) -> CalledOff {
+  claim if succeeds {
+    any visits.lock(_, asked) returned visit {
+      asked == id and any unfinished_jobs(_, home) returned found {
+        home == visit and any to_cancel(jobs) returned chosen {
+          jobs == found[..]
+            and planning.leave_steps(_, _, chosen[..]) returned _
+            and cancel(_, _, chosen[..]) returned _
+            and result.jobs_canceled == chosen.size
+        }
+      }
+    }
+  }
+
   // Whoever sends {"jobs": [1]} doesn't mean to lose the whole visit.
   bodies.check_says_nothing(body, "A call-off's body has to be empty or \{}.")
 
@@ -41,6 +54,11 @@ fn unfinished_jobs(edit tx: Tx, visit: Visit) -> List<JobState> {
 
 // The ids of the jobs that a planner may cancel.
 fn to_cancel(jobs: [JobState]) -> List<Int> {
+  // No job is missed, which would leave its steps on the mechanics' lists.
+  claim every job in jobs {
+    if job.status is :planned | :deferred and job.redo_of is none { result.has(job.id) }
+  }
+
   jobs
     .filter(job => job_status.after(job.status, :cancel) == :canceled and job.redo_of is none)
     .map(job => job.id)

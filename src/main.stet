@@ -194,7 +194,10 @@ claim before signing.save_set(_, _, _, now) inside db.change {
   now.reason is not none or bodies.check_says_nothing returned _
 }
 
-// A redo job is never canceled.
+// Nor is a visit called off.
+claim before call_off.cancel(_, _, _) inside db.change { bodies.check_says_nothing returned _ }
+
+// A redo job is never canceled. `are_called_off` says that of a call-off.
 claim before jobs.save(_, _, was, now) inside db.change {
   was.redo_of is none or now.status != :canceled
 }
