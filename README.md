@@ -46,6 +46,7 @@ Each takes a bearer token, apart from `GET /healthz`, which doesn't ask the data
 | | `POST /visits/:id/jobs` `{template}` | Copies a template into the visit, as a `planned` job |
 | | `POST /jobs/:id/defer`, `/resume` or `/cancel` | Makes the job `deferred`, `planned` again or `canceled` |
 | | `POST /jobs/:id/move` `{visit_id}` | Plans it in another visit of the same aircraft |
+| | `POST /visits/:id/call-off` | Cancels the visit's planned and deferred jobs, apart from redo jobs |
 | Mechanic or inspector | `POST /step-sets/:id/opening` or `/closing` | Signs that step |
 | | `POST /jobs/:id/finish` | Signs the job as `finished`, while all of its panels are open |
 | Inspector | `POST /step-sets/:id/inspection` | Passes the set |
@@ -58,7 +59,7 @@ Each takes a bearer token, apart from `GET /healthz`, which doesn't ask the data
 | | `GET /accounts`, `/templates`, `/templates/:code`, `/visits?aircraft=`, `/jobs/:id` | Lists or shows those |
 
 - A panel, an aircraft or a template's code is 1 to 40 capital letters, digits and hyphens. A template has up to 200 panels. A title has up to 200 characters, and a person's name up to 100. A reason has up to 1,000, not all white space, and a rejection may list up to 100 `jobs`.
-- An opening, a closing, an inspection or a finish gets 400 unless its body is empty or `{}`.
+- An opening, a closing, an inspection, a finish or a call-off gets 400 unless its body is empty or `{}`.
 - A list has up to 100 `items`. Pass its `next` as `?after=` to get the rest.
 - A write that's repeated with the same `Idempotency-Key` header within a day is done once, apart from replacing a token.
 - A refusal is a 409 with an `error` and a `code`: `already_signed`, `out_of_order`, `panel_held`, `jobs_unfinished`, `own_work`, `panel_not_open`, `not_behind`, `redo_required`, `wrong_status`, `same_visit`, `other_aircraft` or `name_taken`.
@@ -70,9 +71,14 @@ Each takes a bearer token, apart from `GET /healthz`, which doesn't ask the data
 - Each listed job must have been finished behind the set, or behind a rejected set that led to it. It stays finished, and the visit gets a *redo job*: a planned copy that names it in `redo_of`. If it has an unfinished one already, that's shared. A redo job can be deferred, resumed or moved, but not canceled.
 - A rejection is `cleared` once its panel has passed and its `redo_jobs` are finished. The list also has its `step_set_id`, `visit_id`, `panel`, `reason`, `signed_by` and `signed_at`.
 
+## Calling off a visit
+- The reply is the visit, as `GET /visits/:id` then shows it, with `jobs_canceled`. The visit can be given jobs again.
+- **Some work may be left, so read its `work_left`.** An opened panel keeps its closing and its inspection, and a rejected one keeps its rework set. A redo job stays planned, with its steps, or stays deferred.
+- It's one transaction, and the aircraft's other writes wait for it. 1,500 jobs behind 300 panels take about half a second with 5 panels each, and 10 s with 200 each. Like any request, it has 30 s.
+
 ## What's proved, checked and tested
 **Proved of every route,** including any that's added later (the claims in src/main.stet). Each is about the rows that the route has read:
-- A route changes a job or a step only after locking the aircraft that it found for that job, set or visit. It reads the job or the set again after the wait, and only then the other jobs and sets that a signature depends on.
+- A route changes a job or a step only after locking the aircraft that it found for that job, set or visit. It reads the job or the set again after the wait, and only then the other jobs and sets that a signature depends on. A call-off reads its visit's jobs after the wait too.
 - A panel isn't closed while a job behind it is unfinished, or opened while another set holds it.
 - Nobody passes or rejects a set if they signed its opening, its closing or one of its jobs, or those of a rejected set that led to it.
 - A job is signed only while it's planned and each of its panels is open.
@@ -89,7 +95,9 @@ A server that refused everything would keep those. So it's also **proved of the 
 
 It's **proved of the rejection route** that it only succeeds after saving the caller's reason, marking a set as its rework and adding it to the list.
 
-**The proofs stop at the SQL.** They know which function was called with which values, and not which rows its statement reads, writes or locks. So it's only tested that a query finds all of a set's jobs, a job's sets, the set that holds a panel, the rejected sets that led to a rework set, a rejection's listed jobs or an account's role, that each function which writes keeps to its own rows, and that the locks make others wait. They take it that sign-in found the right account, and that a job, a set or a visit never changes aircraft, which the database checks. They don't cover the replies, or that a job's chosen sets are the ones that are saved for it.
+It's **proved of the call-off route** that it only succeeds after taking each planned or deferred job that it found, apart from redo jobs, off its steps and canceling it. It cancels no other.
+
+**The proofs stop at the SQL.** They know which function was called with which values, and not which rows its statement reads, writes or locks. So it's only tested that a query finds all of a set's jobs, a job's sets, a visit's unfinished jobs, the set that holds a panel, the rejected sets that led to a rework set, a rejection's listed jobs or an account's role, that each function which writes keeps to its own rows, and that the locks make others wait. They take it that sign-in found the right account, and that a job, a set or a visit never changes aircraft, which the database checks. They don't cover the replies, or that a job's chosen sets are the ones that are saved for it.
 
 **Checked by the database at every commit** (src/database.stet), whichever route or program writes:
 - Signed steps, signed jobs and canceled jobs aren't deleted or changed. A closing is in the same row as its opening.
@@ -101,18 +109,19 @@ It's **proved of the rejection route** that it only succeeds after saving the ca
 - A set that's being rejected gets a rework set and a place in the list. Neither is deleted, and its reason and redo jobs don't change. Nobody inspects rework who worked on a set that led to it.
 - A redo job isn't canceled or deleted, and a job has one unfinished redo job at most.
 
-**Only tested,** besides the SQL: who may call the other routes, that the admin waits for an account's writes, the answers to reads (including when a rejection is cleared), that each listed job gets or shares a redo job, which bodies are refused, a signature's time, retries, and that tokens stay secret.
+**Only tested,** besides the SQL: who may call the other routes, that the admin waits for an account's writes, the answers to reads (including when a rejection is cleared), that each listed job gets or shares a redo job, that a call-off is saved whole or not at all and leaves other visits alone, which bodies are refused, a signature's time, retries, and that tokens stay secret.
 
 | Test | What it does |
 |-|-|
 | src/model.tests | Compares the server with a plain model after each request of three random days, with two aircraft and people who change roles |
 | src/rejections.tests, src/redo.tests, src/follow_up.tests | Follow rejections through their rework and redo jobs, and upgrade a database from before them |
+| src/call_off.tests | Calls off visits, including those with open panels, rework and redo jobs |
 | src/locks.tests | Holds an aircraft's lock and queues pairs of requests behind it. Both have to wait, and end as if they had been sent in turn |
 | src/races.tests | Races people against each other, crashes the server and loses its replies |
 | src/lost_access.tests | Takes a token or a role away during each kind of write. Nothing may be saved once the admin has been answered |
-| src/access.tests | Tries every route in every role, and compares the hangar's tables before and after each kind of signature |
+| src/access.tests | Tries every route in every role, and compares the hangar's tables before and after each kind of signature, and a call-off |
 | src/accounts.tests | Looks for a token in the log, in what's sent to the database and in other people's replies |
 | src/database.tests | Sends the database writes that break its rules |
-| test/busy_hangar.py | Loads two real copies of the server at once, and sends the largest rejection |
+| test/busy_hangar.py | Loads two real copies of the server at once, sends the largest rejection, and calls off 1,500 jobs |
 
 "Own work" goes by account, so the admin has to give each person just one.
