@@ -73,33 +73,38 @@ Each takes a bearer token, apart from `GET /healthz`, which doesn't ask the data
 
 ## Calling off a visit
 - The reply is the visit, as `GET /visits/:id` then shows it, with `jobs_canceled`. The visit can be given jobs again.
-- **Some work may be left, so read its `work_left`.** An opened panel keeps its closing and its inspection, and a rejected one keeps its rework set. A redo job stays planned, with its steps, or stays deferred.
+- **Some work may be left, so read its `work_left`.** An opened panel keeps its closing and its inspection, and a rejected one keeps its rework set. A redo job stays planned, with its steps, or stays deferred. `work_left` doesn't count a deferred one, so look at the aircraft's open rejections too.
 - It's one transaction, and the aircraft's other writes wait for it. 1,500 jobs behind 300 panels take about half a second with 5 panels each, and 10 s with 200 each. Like any request, it has 30 s.
 
 ## What's proved, checked and tested
-**Proved of every route,** including any that's added later (the claims in src/main.stet). Each is about the rows that the route has read:
-- A route changes a job or a step only after locking the aircraft that it found for that job, set or visit. It reads the job or the set again after the wait, and only then the other jobs and sets that a signature depends on. A call-off reads its visit's jobs after the wait too.
-- A panel isn't closed while a job behind it is unfinished, or opened while another set holds it.
+**The proofs stop at the SQL.** They cover what a route decides from the rows that it has read, and what it asks to have saved. It's only tested that its queries find the right rows, that just what it asks for is saved, and that its locks make others wait.
+
+**Proved of every route,** including any that's added later (src/main.stet):
+- A panel isn't closed while a planned job is behind its set. That leaves out deferred jobs, and other visits' jobs.
+- A panel isn't opened if another set was found to hold it, which an opened set or a rework set does until it's inspected.
 - Nobody passes or rejects a set if they signed its opening, its closing or one of its jobs, or those of a rejected set that led to it.
 - A job is signed only while it's planned and each of its panels is open.
-- A signature is in the caller's name. It replaces no other, and changes nothing else in its row but for a rejection's reason.
-- A finished or a canceled job is never changed, and an opened set is never removed, so it keeps its closing. A rework set is never removed, and a redo job is never canceled.
-- Only a mechanic or an inspector signs, and only an inspector passes or rejects. Only a planner writes templates, visits or the plan, except that an inspector who has just signed a rejection adds steps, and copies of the jobs that were found for it. The role is looked up by the caller's account and token, after taking that account's lock.
+- A signature is in the caller's name. It replaces no other, and changes nothing else about the job or the set but for a rejection's reason.
+- A finished or a canceled job is never changed, and a redo job is never canceled.
+- An opened set is never removed, so it keeps its closing. Nor is a rework set.
+- Only a mechanic or an inspector signs, and only an inspector passes or rejects.
+- Only a planner writes templates, visits or the plan, except that an inspector's rejection adds steps and redo jobs.
+- A route locks the aircraft before it changes a job or a step, and only then reads the jobs and sets that a signature or a cancellation depends on.
+- A writer's role is read after their account has been locked.
 - Nothing is written except by the functions that src/main.stet lists.
 
-A server that refused everything would keep those. So it's also **proved of the decisions** in src/steps.stet, src/job_status.stet and `signing.sign_job` that:
-- If a set's earlier steps were signed in order, no step can be skipped, and its next is refused only for the reasons above.
-- A planned job can be finished whenever its panels are open, and the status of a planned or a deferred one allows canceling it. That only a redo job is then refused is tested.
-- Of the sets that a job has left, exactly the unopened ones that no job needs, and that aren't rework, are chosen for removal.
-- The set that's chosen for a new job is an unclosed one for its own panel, whenever there is one.
+Those say what can't happen. What's allowed is **proved of the functions that decide** (src/steps.stet, src/job_status.stet and `signing.sign_job`). That the routes carry out these decisions is only tested.
+- A set's steps can't be skipped, and its next step is refused only for a reason above.
+- A planned job can be finished whenever its panels are open.
+- A job's status allows canceling it exactly when it's planned or deferred.
+- When a job leaves its sets, those chosen for removal are exactly the unopened ones that no job needs and that aren't rework.
+- A new job is given its panel's unclosed set to share, whenever there is one.
 
-It's **proved of the rejection route** that it only succeeds after saving the caller's reason, marking a set as its rework and adding it to the list.
+**Proved of two routes,** whenever they succeed:
+- A rejection has asked for its reason to be saved, for a set to be marked as its rework, and for a place in the list of rejections.
+- A call-off has asked for each planned or deferred job that it found, apart from redo jobs, to be taken off its steps and canceled. It asks that for no other job.
 
-It's **proved of the call-off route** that it only succeeds after taking each planned or deferred job that it found, apart from redo jobs, off its steps and canceling it. It cancels no other.
-
-**The proofs stop at the SQL.** They know which function was called with which values, and not which rows its statement reads, writes or locks. So it's only tested that a query finds all of a set's jobs, a job's sets, a visit's unfinished jobs, the set that holds a panel, the rejected sets that led to a rework set, a rejection's listed jobs or an account's role, that each function which writes keeps to its own rows, and that the locks make others wait. They take it that sign-in found the right account, and that a job, a set or a visit never changes aircraft, which the database checks. They don't cover the replies, or that a job's chosen sets are the ones that are saved for it.
-
-**Checked by the database at every commit** (src/database.stet), whichever route or program writes:
+**Checked by the database at every commit** (src/database.stet). That covers other programs' writes too, with one gap: a set that's inserted already inspected skips the checks on rejections and rework. No route inserts one.
 - Signed steps, signed jobs and canceled jobs aren't deleted or changed. A closing is in the same row as its opening.
 - A signed job stays behind the sets that it was signed behind.
 - No closed set has an unfinished job, and no inspector has signed the same set's other steps or its jobs.
@@ -109,7 +114,14 @@ It's **proved of the call-off route** that it only succeeds after taking each pl
 - A set that's being rejected gets a rework set and a place in the list. Neither is deleted, and its reason and redo jobs don't change. Nobody inspects rework who worked on a set that led to it.
 - A redo job isn't canceled or deleted, and a job has one unfinished redo job at most.
 
-**Only tested,** besides the SQL: who may call the other routes, that the admin waits for an account's writes, the answers to reads (including when a rejection is cleared), that each listed job gets or shares a redo job, that a call-off is saved whole or not at all and leaves other visits alone, which bodies are refused, a signature's time, retries, and that tokens stay secret.
+**Only tested,** besides what's named above:
+- A request acts on the job or the set in its path, and takes the action that it names.
+- Each job that a rejection lists gets or shares a redo job, and the rejection stays open until those are finished and its panel has passed.
+- A call-off is saved whole or not at all, and leaves other visits alone.
+- The replies are right, including which jobs are keeping a panel open and a visit's `work_left`.
+- Sign-in finds the right account, reading needs a token, only the admin manages accounts, and tokens stay secret.
+- Taking away a token or a role waits for that person's writes.
+- Bad bodies are refused, a signature has the right time, and a retry is done once.
 
 | Test | What it does |
 |-|-|
