@@ -7,6 +7,8 @@
 - Every write as a stranger and in each role, a token revoked during writes, and odd text, ids, bodies, cursors and keys.
 - 1,500 jobs from planning to inspection, and one panel rejected 300 times. Calling off 1,500 jobs took 0.4 s with 5 panels each, 12 s with 200 each, and 4 s behind 30,000 different panels.
 
+A second pass, on one server, saw all four cases below again and found no bug either. It also raced a call-off against an opening 200 times: either the opening got 404, or the panel kept its closing and its inspection.
+
 ### For the owner to decide
 Each of these was seen, and could hurt someone.
 1. **Should `work_left` show a deferred redo job?** Reject a panel and list its job, defer the redo job, pass the rework set and call off the visit. `work_left` is all zeros, though the bad repair was never redone. The rejection is still listed as `open`.
