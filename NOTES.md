@@ -1,11 +1,7 @@
 # Notes
 
 ## Open questions
-The ticket on call-offs asks that the visit have no work left. In these cases that would break a rule below, so the rule wins. The call-off gets 200 and does all the rest, and its `work_left` counts what's still to be signed.
-
-- **Should a panel that has been opened keep its closing and its inspection?** It does (rules 1 and 3), or the aircraft could leave with a panel off or uninspected.
-- **Should a rejected panel keep its rework set, even an unopened one?** It does (rule 12).
-- **Should an unfinished redo job stay, or should the whole call-off get `redo_required`?** It stays as it was, with its steps if it's planned, and isn't in `jobs_canceled` (rules 5 and 14). A planner can then defer or move it. `work_left` doesn't count a deferred one, but its rejection stays open.
+There are none.
 
 ## Rules that must always hold
 1. A panel that has been opened always has a closing task, even if every job behind it is canceled.
@@ -55,3 +51,6 @@ The ticket on call-offs asks that the visit have no work left. In these cases th
 - The admin is shown each token, and is trusted not to sign for others.
 - The admin makes sure that a person has just one account. Names are compared exactly, so "Mo", "mo" and "Mo " are three people, and a name may be a blank.
 - One busy aircraft may slow the others. A write that waits for its aircraft holds a database connection, and once those run out, other requests wait too.
+- After a call-off, an opened panel keeps its closing and its inspection, and a rejected panel keeps its rework set, even an unopened one.
+- A call-off gets 200 even if the visit has an unfinished redo job. That stays as it was, with its steps if it's planned, and isn't in `jobs_canceled`.
+- A visit has no largest size. One that's too large to call off in time has its jobs canceled singly.

@@ -2,7 +2,7 @@
 
 An HTTP service, on Postgres, that merges the panel openings shared by maintenance jobs. Planners copy job templates into a visit, and the visit gets one *set* of steps for each panel: its opening, its closing and its inspection. As jobs are added, deferred, moved or canceled, needless sets are removed and fresh openings are added. Mechanics and inspectors sign the steps, and can ask which jobs are keeping a panel open. An inspector can reject a panel, which then has rework until it passes.
 
-NOTES.md has the rules, and the questions that are still open.
+NOTES.md has the rules, and the questions that the owner has settled.
 
 ## Running it
 It needs Postgres 14 or later. Build it with `stet release`, and then:
@@ -74,7 +74,7 @@ Each takes a bearer token, apart from `GET /healthz`, which doesn't ask the data
 ## Calling off a visit
 - The reply is the visit, as `GET /visits/:id` then shows it, with `jobs_canceled`. The visit can be given jobs again.
 - **Some work may be left, so read its `work_left`.** An opened panel keeps its closing and its inspection, and a rejected one keeps its rework set. A redo job stays planned, with its steps, or stays deferred. `work_left` doesn't count a deferred one, so look at the aircraft's open rejections too.
-- It's one transaction, and the aircraft's other writes wait for it. 1,500 jobs behind 300 panels take about half a second with 5 panels each, and 10 s with 200 each. Like any request, it has 30 s.
+- It's one transaction, and the aircraft's other writes wait for it. 1,500 jobs behind 300 panels take about half a second with 5 panels each, and 10 s with 200 each. Like any request, it has 30 s. If a visit is too large for that, cancel its jobs singly.
 
 ## What's proved, checked and tested
 **The proofs stop at the SQL.** They cover what a route decides from the rows that it has read, and what it asks to have saved. It's only tested that its queries find the right rows, that just what it asks for is saved, and that its locks make others wait.
