@@ -78,9 +78,9 @@ test "a busy token can't put off its own revocation, and holds up nobody else's"
 // ## Every route
 
 // A request that succeeds after `set_up`.
-data Write { role: Role, method: Text, route: Text, id: Text = "", body: Text = `{}` }
+pub data Write { role: Role, method: Text, route: Text, id: Text = "", body: Text = `{}` }
 
-fn writes() -> List<Write> {
+pub fn writes() -> List<Write> {
   [
     Write {
       role: :planner,
@@ -129,7 +129,7 @@ fn writes() -> List<Write> {
 
 // Each job has the id of its set. A is unopened, B is kept open, C is open with its job deferred,
 // and D is closed.
-fn set_up(hangar: Hangar) {
+pub fn set_up(hangar: Hangar) {
   for panel in ["A", "B", "C", "D"] { _ = hangar.add_job([panel]) }
   for set in 2..=4 { _ = scene.sign(hangar.mo, set, "opening") }
   _ = (hangar.replan(3, "defer"), scene.finish(hangar.mo, 4), scene.sign(hangar.mo, 4, "closing"))
