@@ -18,7 +18,7 @@ There are none.
 12. A rejected panel has rework left to sign until an inspection passes it, whatever happens to its jobs.
 13. A rejection is never changed or deleted, and stays open until its panel has passed and its redo jobs are finished.
 14. A redo job is never canceled, and a job has at most one unfinished redo job.
-15. An opening, closing, inspection or finish whose body is neither empty nor `{}` signs nothing, and such a call-off cancels nothing.
+15. A write with a query parameter, or with a body that its route doesn't use, changes nothing.
 16. A call-off takes effect all at once. If it's refused or fails, nothing changes.
 17. Calling off a visit changes no job or step of another visit.
 
@@ -33,7 +33,8 @@ There are none.
 - Accounts, templates, visits and jobs are never deleted, and two accounts can't have the same name.
 - Changing someone's role or token waits for their writes that are under way, which go first. If that wait runs out of time, the admin gets an error and has to try again. A read that has begun may still be answered.
 - The admin has no account, and the admin's token can neither plan nor sign.
-- A signature's or a call-off's `{}` may have JSON's white space in or around it, and any content type. A body of white space alone gets 400.
+- Where a body has to be empty or `{}`, it may have any content type. One of white space alone gets 400.
+- A query parameter that its route doesn't take gets 400 even if it has no value. That comes after a 401, and before the check of an account's role or of an idempotency key.
 - A rejection's reason is kept as it was sent. Zero-width spaces count as white space, and a reason with a NUL gets 400.
 - A rejection gets an inspection's refusals before `not_behind`. A `jobs` of null lists none.
 - A job whose redo job is finished gets a new one if it's listed again, and a finished redo job can be listed itself. Canceling a finished one gets `wrong_status`, like any finished job.

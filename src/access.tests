@@ -1,4 +1,5 @@
 // These find each route by themselves, including any that's added later.
+import json
 import keys { KeyChecks }
 import server/access_test { Customer }
 import server/request_search
@@ -44,6 +45,12 @@ fn set_up_aircraft(name: Str) -> Customer {
   withdrawn = Hangar { ..hangar, visit: scene.add_visit(pat, aircraft) }
   _ = withdrawn.add_job(["E"])
   expect withdrawn.call_off().status() == 200
+
+  // The test can't make up a body for a token's routes, so it's shown one for each.
+  spare = json.object().put("name", name).put("role", "mechanic").finish()
+  token = "/accounts/{scene.admin().post("/accounts", spare).int_at("id")}/token"
+  expect (scene.admin().delete(token).status(), scene.admin().post(token, "").status())
+    == (204, 201)
 
   _ = (mo.get("/aircraft/{aircraft}/panels/D"), mo.get("/templates/JOB"))
   _ = scene.put_template(pat, "OTHER", [])
@@ -120,7 +127,7 @@ test "a signature changes nothing but its own name and time" {
       == ["job {job} finished_at", "job {job} finished_by", "job {job} status"]
     expect changed_by(account, "steps.1.signed", () => scene.sign(signer, set, "closing"))
       == ["step_set {set} closed_at", "step_set {set} closed_by"]
-    expect changed_by(4, "steps.2.signed", () => scene.sign(ivy, set, "inspection"))
+    expect changed_by(5, "steps.2.signed", () => scene.sign(ivy, set, "inspection"))
       == ["step_set {set} inspected_at", "step_set {set} inspected_by"]
   })
 }

@@ -9,6 +9,7 @@ import server/owned
 import server/row_ids { Id }
 import server/verbs { Verbs }
 import ./access { Accounts, Login, Role }
+import ./bodies
 
 pub fn add_routes(edit router: http.Router<Login>) {
   router.change("POST /accounts", add_account)
@@ -47,15 +48,22 @@ fn change_role(admin: Staff<Login>, edit tx: Tx, id: Int, new: NewRole) -> Accou
   )
 }
 
+// Whoever sends {"expires": "1h"} doesn't mean to issue a token that lasts for good.
+fn check_says_nothing(body: http.Body) {
+  bodies.check_says_nothing(body, "A token request's body has to be empty or \{}.")
+}
+
 // The account's last token stops working.
-fn replace_token(admin: Staff<Login>, edit tx: Tx, id: Int) -> http.Response {
+fn replace_token(admin: Staff<Login>, edit tx: Tx, id: Int, body: http.Body) -> http.Response {
+  check_says_nothing(body)
   account = access.lock_account(edit tx, admin, id)
   token = auth.new_token()
   tx.must_change("update {account} set token_hash = {token.hash}")
   http.json_with_token(201, "token", token)
 }
 
-fn revoke_token(admin: Staff<Login>, edit tx: Tx, id: Int) {
+fn revoke_token(admin: Staff<Login>, edit tx: Tx, id: Int, body: http.Body) {
+  check_says_nothing(body)
   account = access.lock_account(edit tx, admin, id)
   tx.must_change("update {account} set token_hash = null")
 }

@@ -9,6 +9,7 @@ import server/row
 import server/row_ids { Id }
 import server/verbs { Verbs }
 import ./access { Assigner, Inspector, Jobs, Login, Planner }
+import ./bodies
 import ./job_status { Action, Status }
 import ./names { Code }
 import ./planning
@@ -135,13 +136,26 @@ pub fn Job.status_after(self, action: Action) -> Status {
     else fail error.conflict("Can't {action} a job that's {@status}.", code: "wrong_status")
 }
 
-fn defer_job(planner: Planner, edit tx: Tx, id: Int) -> Job { replan(edit tx, planner, id, :defer) }
+// Whoever resumes a job with {"visit_id": 41} doesn't mean to plan it in its old visit.
+fn check_says_nothing(body: http.Body) {
+  bodies.check_says_nothing(
+    body,
+    "A defer's, a resume's or a cancel's body has to be empty or \{}.",
+  )
+}
 
-fn resume_job(planner: Planner, edit tx: Tx, id: Int) -> Job {
+fn defer_job(planner: Planner, edit tx: Tx, id: Int, body: http.Body) -> Job {
+  check_says_nothing(body)
+  replan(edit tx, planner, id, :defer)
+}
+
+fn resume_job(planner: Planner, edit tx: Tx, id: Int, body: http.Body) -> Job {
+  check_says_nothing(body)
   replan(edit tx, planner, id, :resume)
 }
 
-fn cancel_job(planner: Planner, edit tx: Tx, id: Int) -> Job {
+fn cancel_job(planner: Planner, edit tx: Tx, id: Int, body: http.Body) -> Job {
+  check_says_nothing(body)
   replan(edit tx, planner, id, :cancel)
 }
 

@@ -21,6 +21,7 @@ import ./jobs
 import ./visits
 import ./templates
 import ./bodies
+import ./queries
 
 // ## Locks
 
@@ -313,6 +314,7 @@ pub fn main() {
         request => access.sign_in(request, admin_token),
         http.json_errors,
         add_routes,
+        order: queries.RefuseUnknown {},
       )
     }
   })
