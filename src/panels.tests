@@ -44,3 +44,26 @@ test "an unknown aircraft, or a misspelled panel, isn't reported as closed" {
     expect hangar.mo.get("/aircraft/G-ABCD/panels/a").status() == 404
   })
 }
+
+test "a panel is only known to an aircraft once one of its jobs has named it" {
+  with_hangar(hangar => {
+    (mo, later, panels) = (hangar.mo, hangar.next_visit(), "/aircraft/G-ABCD/panels")
+    other = Hangar { ..hangar, visit: scene.add_visit(hangar.pat, "G-WXYZ") }
+    _ = (hangar.add_job(["191AL"]), hangar.sign(mo, "191AL", "opening"))
+    _ = other.add_job(["191AL", "192AR"])
+
+    expect mo.get("{panels}/191AL").text_at("is_open") == "true"
+    for panel in ["191-AL", "192AR"] {
+      reply = mo.get("{panels}/{panel}")
+      expect reply.status() == 404
+      expect reply.text_at("error") == "No job or set of that aircraft names that panel."
+    }
+
+    expect mo.get("/aircraft/N123/panels/191AL").text_at("error") == "That aircraft has no visits."
+
+    _ = later.replan(later.add_job(["191AL", "192AR"]), "cancel")
+    expect later.plan() == ""
+    named = mo.get("{panels}/192AR")
+    expect named.text_at("is_open") == "false" and named.json_at("step_set") == "null"
+  })
+}
