@@ -64,6 +64,11 @@ fn Model.waiting(self, visit: Int, panel: Str) -> List<Job> {
   @jobs.filter(job => job.visit == visit and job.status == "planned" and job.panels.has(panel))
 }
 
+// Every set here was added for a job, and no job is deleted or changes aircraft.
+fn Model.knows(self, aircraft: Str, panel: Str) -> Bool {
+  @jobs.any(job => aircraft_of(job.visit) == aircraft and job.panels.has(panel))
+}
+
 fn Model.find_open(self, visit: Int, panel: Str) -> Int? {
   @openings.find_where(one => one.visit == visit and one.panel == panel and one.signers.size == 1)
 }
@@ -244,6 +249,11 @@ fn expect_same_visit(reader: TestClient, model: Model, visit: Int) {
 
 fn expect_same_panel(reader: TestClient, model: Model, aircraft: Str, panel: Str) {
   reply = reader.get("/aircraft/{aircraft}/panels/{panel}")
+  if not model.knows(aircraft, panel) {
+    expect reply.status() == 404
+    return
+  }
+
   shown = (reply.text_at("is_open") == "true", read_jobs(reply.json_at("kept_open_by")))
   opening = model.under_way(aircraft, panel) else {
     expect shown == (false, []) and reply.json_at("step_set") == "null"

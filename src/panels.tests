@@ -1,4 +1,5 @@
 import keys { KeyChecks }
+import sql
 import server/scenarios
 import ./scene { Hangar, server_keys, with_hangar }
 
@@ -65,5 +66,36 @@ test "a panel is only known to an aircraft once one of its jobs has named it" {
     expect later.plan() == ""
     named = mo.get("{panels}/192AR")
     expect named.text_at("is_open") == "false" and named.json_at("step_set") == "null"
+  })
+}
+
+// Only an import could leave a set whose panel no job names.
+const set_with_no_job: Sql = """
+  insert into account (name, role) values ('imported', 'mechanic');
+  insert into aircraft values ('G-ABCD');
+  insert into visit (aircraft, title) values ('G-ABCD', 'Imported');
+  insert into step_set values (default, 1, 'G-ABCD', 'IMPORTED', 1, now(), 1, now())
+  """
+
+test "any job or set makes its panel known, but only as it's spelled and to its own aircraft" {
+  scene.with_server(inserts: [set_with_no_job], () => {
+    (pat, ida) = (scene.add_person("pat", :planner), scene.add_person("ida", :inspector))
+    hangar = Hangar { pat, mo: ida, ida, visit: scene.add_visit(pat) }
+    _ = (
+      hangar.add_job(["PLANNED"]),
+      hangar.do_job(["PASSED"]),
+      hangar.sign(ida, "PASSED", "inspection"),
+    )
+    _ = hangar.replan(hangar.add_job(["DEFERRED"]), "defer")
+    _ = hangar.replan(hangar.add_job(["CANCELED"]), "cancel")
+    _ = (hangar.next_visit(), scene.add_visit(pat, "N123"))
+    expect scene.sign(ida, 1, "inspection").status() == 200
+
+    for panel in ["IMPORTED", "PLANNED", "PASSED", "DEFERRED", "CANCELED"] {
+      expect ida.get("/aircraft/G-ABCD/panels/{panel}").text_at("is_open") == "false"
+      for other in ["N123/panels/{panel}", "G-ABCD/panels/{panel}-", "G-ABCD/panels/{panel[1..]}"] {
+        expect ida.get("/aircraft/{other}").status() == 404
+      }
+    }
   })
 }
