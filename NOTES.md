@@ -28,7 +28,7 @@ There are none.
 - A template may be copied into a visit more than once, and each copy is its own job.
 - Revising a template doesn't change the jobs that were copied from it, even when they're resumed or moved.
 - A template's panels are kept sorted, and one that's listed twice counts once. It may have none.
-- There's no catalog of panels or aircraft. A panel that has never been opened is reported as not open, and an aircraft with no visits gets 404.
+- There's no catalog of panels or aircraft. A panel that a job names, but that has never been opened, is reported as not open. An aircraft with no visits gets 404.
 - A signature has the server's time and the caller's account. A request can't name another signer.
 - Accounts, templates, visits and jobs are never deleted, and two accounts can't have the same name.
 - Changing someone's role or token waits for their writes that are under way, which go first. If that wait runs out of time, the admin gets an error and has to try again. A read that has begun may still be answered.

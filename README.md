@@ -61,6 +61,7 @@ Each takes a bearer token, apart from `GET /healthz`, which doesn't ask the data
 - A panel, an aircraft or a template's code is 1 to 40 capital letters, digits and hyphens. A template has up to 200 panels. A title has up to 200 characters, and a person's name up to 100. A reason has up to 1,000, not all white space, and a rejection may list up to 100 `jobs`.
 - A query parameter that its route doesn't take gets 400, with an error that names it. Writes take none, and `/healthz` ignores its query.
 - A write that's shown with no fields gets 400 unless its body is empty or `{}`, with only JSON's white space in or around the braces. The others get 400 for an unknown field.
+- A panel gets 404 unless a job or a set of that aircraft names it, in any status and any visit. Templates don't count.
 - A list has up to 100 `items`, or fewer with `?limit=`. Pass its `next` as `?after=` to get the rest.
 - A write that's repeated with the same `Idempotency-Key` header within a day is done once, apart from replacing a token.
 - A refusal is a 409 with an `error` and a `code`: `already_signed`, `out_of_order`, `panel_held`, `jobs_unfinished`, `own_work`, `panel_not_open`, `not_behind`, `redo_required`, `wrong_status`, `same_visit`, `other_aircraft` or `name_taken`.

@@ -1,5 +1,6 @@
 // Answers which jobs are keeping a panel open. It goes by the aircraft, since a panel that one
 // visit has opened is off whichever visit the caller is working in.
+import error
 import json { Json }
 import server/db { Page, Tx }
 import server/http { SignedIn }
@@ -28,10 +29,14 @@ fn show_panel(
   // A mistyped aircraft mustn't look as if its panels were all closed.
   visits.check_aircraft(edit tx, aircraft)
 
-  set = step_sets.under_way(edit tx, aircraft, panel) else return PanelView {
-    is_open: false,
-    step_set: none,
-    kept_open_by: Page { items: [], next: none },
+  set = step_sets.under_way(edit tx, aircraft, panel) else {
+    // Nor may a mistyped panel.
+    check_is_named(edit tx, aircraft, panel)
+    return PanelView {
+      is_open: false,
+      step_set: none,
+      kept_open_by: Page { items: [], next: none },
+    }
   }
 
   // A rework set may have jobs before it's opened, but they aren't keeping it open.
@@ -40,5 +45,20 @@ fn show_panel(
     is_open: set.is_open(),
     step_set: step_sets.view(set),
     kept_open_by: tx.page<Job>(unfinished, "id", paging.page()),
+  }
+}
+
+// Fails with 404 unless a set or a job names the panel, in any of the aircraft's visits.
+fn check_is_named(edit tx: Tx, aircraft: Code, panel: Code) {
+  found = tx.one<Int>("""
+    select 1 from {access.step_sets()} join {access.visits()} on visit.id = step_set.visit_id
+    where visit.aircraft = {aircraft} and step_set.panel = {panel}
+    union all
+    select 1 from {access.jobs()} join {access.visits()} on visit.id = job.visit_id
+    where visit.aircraft = {aircraft} and {panel} = any(job.panels)
+    limit 1
+    """)
+  if found is none {
+    fail error.not_found("No job or set of that aircraft names that panel.")
   }
 }
