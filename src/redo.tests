@@ -89,3 +89,24 @@ test "once a redo job is finished, it or its first job can be listed again" {
     expect hangar.work_left() == [2, 1, 1, 1]
   })
 }
+
+test "a deferred redo job is work that's left, in whichever visit has it" {
+  with_hangar(hangar => {
+    (ida, later, redo) = (hangar.ida, hangar.next_visit(), 2)
+    _ = (reject(ida, 1, [hangar.do_job(["191AL"])]), hangar.replan(redo, "defer"))
+    expect hangar.work_left() == [1, 1, 1, 1]
+
+    hangar.open_and_close(2)
+    expect sign(ida, 2, "inspection").status() == 200
+    expect hangar.work_left() == [1, 0, 0, 0]
+    _ = hangar.replan(hangar.add_job(["191AL", "192AR"]), "defer")
+    expect hangar.work_left() == [1, 0, 0, 0]
+
+    called_off = hangar.call_off()
+    expect called_off.int_at("jobs_canceled") == 1
+    expect called_off.json_at("work_left") == `{"jobs":1,"openings":0,"closings":0,"inspections":0}`
+
+    _ = hangar.move(redo, later.visit)
+    expect hangar.work_left() == [0, 0, 0, 0] and later.work_left() == [1, 1, 1, 1]
+  })
+}
