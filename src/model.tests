@@ -241,7 +241,16 @@ fn expect_same_visit(reader: TestClient, model: Model, visit: Int) {
   expect read_jobs(reader.get("/visits/{visit}/jobs").body) == jobs
 
   progress = reader.get("/visits/{visit}")
-  expect progress.int_at("work_left.jobs") == jobs.count(job => job.status == "planned")
+
+  // However work is counted, a visit that looks finished has no repair still to be redone.
+  if progress.json_at("work_left") == `{"jobs":0,"openings":0,"closings":0,"inspections":0}` {
+    expect jobs.all(job => job.redo_of is none or job.status == "finished")
+  }
+
+  expect progress.int_at("work_left.jobs") == jobs.count(job => {
+    job.status == "planned" or (job.status == "deferred" and job.redo_of is not none)
+  })
+
   for step, name in step_names {
     expect progress.int_at("work_left.{name}s") == sets.count(set => set.signers.size <= step)
   }

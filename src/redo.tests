@@ -69,7 +69,7 @@ test "a redo job that's shared is left where it is" {
     redo = if is_moved { hangar.move(2, later.visit) } else { hangar.replan(2, "defer") }
     expect reject(hangar.ida, 2, [job]).status() == 200
     expect hangar.mo.get("/jobs/2").body == redo.body
-    expect hangar.work_left() == [0, 2, 2, 2]
+    expect hangar.work_left() == [if is_moved { 0 } else { 1 }, 2, 2, 2]
     expect refusal(hangar.replan(2, "cancel")) == "redo_required"
 
     _ = if is_moved { hangar.move(2, hangar.visit) } else { hangar.replan(2, "resume") }
