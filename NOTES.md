@@ -21,6 +21,7 @@ There are none.
 15. A write with a query parameter, or with a body that its route doesn't use, changes nothing.
 16. A call-off takes effect all at once. If it's refused or fails, nothing changes.
 17. Calling off a visit changes no job or step of another visit.
+18. A visit's `work_left` is never all zeros while it has an unfinished redo job.
 
 ## Other rules
 - Canceling a job is final. To get the work back, copy its template again.
@@ -46,7 +47,7 @@ There are none.
 - Earlier work counts only against a rework set, and not against an ordinary set that a redo job gets for another panel or in another visit.
 - A repeated id counts toward a rejection's 100 jobs, so a list of 101 gets 400, whatever is in it.
 - Every closing is inspected, even if a new job needs the panel. The fresh opening waits until it has been passed or rejected.
-- A deferred or moved job isn't unfinished in the visit that it has left. It keeps none of its panels open, and gets steps again when it's resumed or arrives in another visit. A redo job keeps its rejections open wherever it is.
+- A deferred or moved job isn't unfinished in the visit that it has left. It keeps none of its panels open, and gets steps again when it's resumed or arrives in another visit. A redo job keeps its rejections open wherever it is, and a deferred one still counts in its visit's `work_left`.
 - Two visits of one aircraft can't work behind the same panel at once. The second opening waits until an inspection has passed the panel. If two visits wait for each other's panels, a planner moves or defers one of the jobs.
 - Another visit's unfinished job doesn't keep a panel from being closed. It gets an opening of its own.
 - The admin is shown each token, and is trusted not to sign for others.

@@ -53,7 +53,7 @@ Each takes a bearer token, apart from `GET /healthz`, which doesn't ask the data
 | | `POST /step-sets/:id/rejection` `{reason, jobs}` | Rejects it, in place of the inspection |
 | Anyone | `GET /aircraft/:aircraft/panels/:panel` | Says whether the panel is open, and which jobs keep it so |
 | | `GET /aircraft/:aircraft/rejections?status=` | Lists its `open` or `cleared` rejections, oldest first |
-| | `GET /visits/:id` | Counts the visit's unfinished jobs and unsigned steps |
+| | `GET /visits/:id` | Counts the visit's `work_left`: its planned jobs, its deferred redo jobs and its unsigned steps |
 | | `GET /visits/:id/step-sets?panel=&next_step=` | Lists its sets. `next_step=closing` gives its open panels |
 | | `GET /visits/:id/jobs?panel=&status=` | Lists its jobs |
 | | `GET /accounts`, `/templates`, `/templates/:code`, `/visits?aircraft=`, `/jobs/:id` | Lists or shows those |
@@ -75,7 +75,7 @@ Each takes a bearer token, apart from `GET /healthz`, which doesn't ask the data
 
 ## Calling off a visit
 - The reply is the visit, as `GET /visits/:id` then shows it, with `jobs_canceled`. The visit can be given jobs again.
-- **Some work may be left, so read its `work_left`.** An opened panel keeps its closing and its inspection, and a rejected one keeps its rework set. A redo job stays planned, with its steps, or stays deferred. `work_left` doesn't count a deferred one, so look at the aircraft's open rejections too.
+- **Some work may be left, so read its `work_left`.** An opened panel keeps its closing and its inspection, and a rejected one keeps its rework set. A redo job stays planned, with its steps, or stays deferred. Either way it's counted.
 - It's one transaction, and the aircraft's other writes wait for it. 1,500 jobs behind 300 panels take about half a second with 5 panels each, and 10 s with 200 each. Like any request, it has 30 s. If a visit is too large for that, cancel its jobs singly.
 
 ## What's proved, checked and tested

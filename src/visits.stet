@@ -69,11 +69,13 @@ fn show_visit(_: SignedIn<Login>, edit tx: Tx, id: Int) -> Progress {
   progress(edit tx, find(edit tx, id))
 }
 
+// A deferred redo job has no steps, but is still counted, since its repair has yet to be redone.
 pub fn progress(edit tx: Tx, visit: Visit) -> Progress {
   id = visit.id
   work_left = row.required(tx.one<WorkLeft>("""
     select
-      (select count(*) from {access.jobs()} where visit_id = {id} and status = 'planned') as jobs,
+      (select count(*) from {access.jobs()} where visit_id = {id}
+        and (status = 'planned' or (status = 'deferred' and redo_of is not null))) as jobs,
       count(*) - count(opened_by) as openings,
       count(*) - count(closed_by) as closings,
       count(*) - count(inspected_by) as inspections
