@@ -37,9 +37,12 @@ pub fn put_template(planner: TestClient, code: Str, panels: [Str]) -> Reply {
   planner.put("/templates/{code}", json.object().put("title", code).put("panels", panels).finish())
 }
 
+pub fn post_visit(planner: TestClient, aircraft: Str) -> Reply {
+  planner.post("/visits", json.object().put("aircraft", aircraft).put("title", "C check").finish())
+}
+
 pub fn add_visit(planner: TestClient, aircraft: Str = "G-ABCD") -> Int {
-  body = json.object().put("aircraft", aircraft).put("title", "C check").finish()
-  planner.post("/visits", body).int_at("id")
+  post_visit(planner, aircraft).int_at("id")
 }
 
 // A server with one person in each role, and a visit.

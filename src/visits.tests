@@ -1,6 +1,6 @@
 import keys { KeyChecks }
 import server/scenarios
-import ./scene { add_person, server_keys, with_server }
+import ./scene { add_person, post_visit, refusal, server_keys, with_server }
 
 with scenarios, Keys, KeyChecks = server_keys()
 
@@ -30,5 +30,20 @@ test "a visit shows the work that's left" {
       due = mo.get("{visit}/step-sets?next_step={step}")
       expect due.int_at("items.size") == 1 and due.text_at("items.0.panel") == panel
     }
+  })
+}
+
+test "a new aircraft can't differ from a known one only in hyphens" {
+  scene.with_hangar(hangar => {
+    (pat, before) = (hangar.pat, scene.stored_values())
+    for aircraft in ["GABCD", "GA-BCD", "G--ABCD"] {
+      reply = post_visit(pat, aircraft)
+      expect refusal(reply) == "aircraft_spelling"
+      expect reply.text_at("error") == "That aircraft is known as G-ABCD."
+    }
+
+    expect scene.stored_values() == before
+    expect pat.get("/aircraft/GABCD/rejections").status() == 404
+    for aircraft in ["G-ABCD", "G-ABCE"] { expect post_visit(pat, aircraft).status() == 201 }
   })
 }
