@@ -243,3 +243,14 @@ test "a redo job can't be dropped, and a job has one at a time" {
     ])
   })
 }
+
+test "no aircraft comes to differ from another only in hyphens" {
+  with_hangar(_ => {
+    expect_refused("aircraft_has_one_spelling", ["insert into aircraft values ('GABCD')"])
+    expect_refused("aircraft_has_one_spelling", ["insert into aircraft values ('N-1'), ('N1-')"])
+    expect_refused("aircraft_keeps_its_spelling", [
+      "insert into aircraft values ('N1')",
+      "update aircraft set registration = 'GABCD' where registration = 'N1'",
+    ])
+  })
+}

@@ -23,6 +23,22 @@ test "jobs that are added at once share one set" {
   })
 }
 
+test "of two first visits at once, one is refused just if they spell the aircraft differently" {
+  spellings = ["D-EFGH", each("DEFGH", "D-EFGH")]
+  with_hangar(hangar => {
+    replies =
+      simulate(only: [], () => tasks.map_index(2, i => scene.post_visit(hangar.pat, spellings[i])))
+    winner = replies.find_where(reply => reply.status() == 201) else panic("both were refused")
+    other = replies[1 - winner]
+    if spellings[0] == spellings[1] {
+      expect other.status() == 201
+    } else {
+      expect scene.refusal(other) == "aircraft_spelling"
+      expect other.text_at("error").contains(spellings[winner])
+    }
+  })
+}
+
 test "jobs that are canceled at once leave no steps behind" {
   with_hangar(hangar => {
     jobs = [hangar.add_job(["A"]), hangar.add_job(["A"])]

@@ -1,5 +1,11 @@
 import keys { KeyChecks }
+import random
+import sql
+import server/db { Schema }
 import server/scenarios
+import server/test_db
+import ./database
+import ./main
 import ./scene { add_person, post_visit, refusal, server_keys, with_server }
 
 with scenarios, Keys, KeyChecks = server_keys()
@@ -45,5 +51,52 @@ test "a new aircraft can't differ from a known one only in hyphens" {
     expect scene.stored_values() == before
     expect pat.get("/aircraft/GABCD/rejections").status() == 404
     for aircraft in ["G-ABCD", "G-ABCE"] { expect post_visit(pat, aircraft).status() == 201 }
+  })
+}
+
+test "whatever spellings arrive, the first of each aircraft stands" {
+  var rng = random.new(each(1, 2, 3))
+  with_server(() => {
+    pat = add_person("pat", :planner)
+    var first_spellings = Map<Text, Text>()
+    for _ in 0..60 {
+      var spelling = "", letters = ""
+      for _ in 0..=rng.below(4) {
+        piece = ["-", "A", "1"][rng.below(3)]
+        spelling.add(piece)
+        if piece != "-" { letters.add(piece) }
+      }
+
+      first = copy first_spellings.get_or_insert(letters, spelling)
+      reply = post_visit(pat, spelling)
+      if spelling == first {
+        expect reply.text_at("aircraft") == spelling
+      } else {
+        expect refusal(reply) == "aircraft_spelling"
+        expect reply.text_at("error") == "That aircraft is known as {first}."
+      }
+    }
+  })
+}
+
+// Only an import could leave an aircraft with no visits.
+const spellings_from_before: Sql = """
+  insert into aircraft values ('G-ABCD'), ('GABCD'), ('GABC-D'), ('D-EFGH');
+  insert into visit (aircraft, title) values ('G-ABCD', 'V'), ('G-ABCD', 'W'), ('GABCD', 'Mistyped')
+  """
+
+test "two spellings that were saved before they were refused stay separate aircraft" {
+  test_db.run(main.main, database.Migrations.steps[..49], inserts: [spellings_from_before], () => {
+    (pat, mo) = (add_person("pat", :planner), add_person("mo", :mechanic))
+    expect pat.get("/visits").int_at("items.size") == 3
+    for aircraft in ["GA-BCD", "GABC-D", "DEFGH"] {
+      expect refusal(post_visit(pat, aircraft)) == "aircraft_spelling"
+    }
+
+    for aircraft in ["G-ABCD", "GABCD", "D-EFGH"] {
+      hangar = scene.Hangar { pat, mo, ida: mo, visit: scene.add_visit(pat, aircraft) }
+      _ = hangar.add_job(["191AL"])
+      expect hangar.sign(mo, "191AL", "opening").status() == 200
+    }
   })
 }
