@@ -64,7 +64,12 @@ Each takes a bearer token, apart from `GET /healthz`, which doesn't ask the data
 - A panel gets 404 unless a job or a set of that aircraft names it, in any status and any visit. Templates don't count.
 - A list has up to 100 `items`, or fewer with `?limit=`. Pass its `next` as `?after=` to get the rest.
 - A write that's repeated with the same `Idempotency-Key` header within a day is done once, apart from replacing a token.
-- A refusal is a 409 with an `error` and a `code`: `already_signed`, `out_of_order`, `panel_held`, `jobs_unfinished`, `own_work`, `panel_not_open`, `not_behind`, `redo_required`, `wrong_status`, `same_visit`, `other_aircraft` or `name_taken`.
+- A refusal is a 409 with an `error` and a `code`: `already_signed`, `out_of_order`, `panel_held`, `jobs_unfinished`, `own_work`, `panel_not_open`, `not_behind`, `redo_required`, `wrong_status`, `same_visit`, `other_aircraft`, `aircraft_spelling` or `name_taken`.
+
+## Spelling an aircraft
+- An aircraft's first visit gets `aircraft_spelling` if it differs only in hyphens from a known aircraft, as `GABCD` does from `G-ABCD`. The error gives the known spelling. Codes are otherwise compared exactly.
+- **The first spelling stands,** even if it was the mistake. Neither another typo in an aircraft nor one in a template's panels is caught.
+- If a database already has visits under two spellings, those stay separate aircraft, and both can have new visits.
 
 ## Rejections
 - A set shows its `result` (`passed` or `rejected`), its `reason` and its `rework_of`, each null where it doesn't apply.

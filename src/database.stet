@@ -330,5 +330,25 @@ pub Migrations is db.Schema {
     ),
     db_rules.on_update("rejection_is_final", "rejection", "false"),
     db_rules.on_delete("rejection_is_kept", "rejection", "false"),
+    // It isn't unique, since an older database may have two spellings of an aircraft.
+    db.step(
+      "index_aircraft_without_hyphens",
+      "create index aircraft_without_hyphens on aircraft (replace(registration, '-', ''))",
+    ),
+    db_rules.on_insert(
+      "aircraft_has_one_spelling",
+      "aircraft",
+      """
+        not exists (
+          select 1 from aircraft other
+          where replace(other.registration, '-', '') = replace(new.registration, '-', '')
+            and other.registration <> new.registration)
+        """,
+    ),
+    db_rules.on_update(
+      "aircraft_keeps_its_spelling",
+      "aircraft",
+      "new.registration = old.registration",
+    ),
   ]
 }

@@ -1,6 +1,8 @@
 // A hangar work planner, as an HTTP API on Postgres. Any number of copies can share the database.
 
 import cores
+import error
+import json
 import keys
 import settings
 import system
@@ -285,6 +287,15 @@ fn add_routes(edit router: http.Router<Login>) {
   router.health("/healthz", () => true)
 }
 
+// An error's own message is logged, so one that quotes stored text has that in a separate sentence.
+fn error_response(request: http.Request, failure: error.Error) -> http.Response {
+  (sentence, values) = failure.sentence() else return http.json_errors(request, failure)
+  var message = sentence
+  for (name, value) in values { message = message.replace("\{{name}}", value) }
+  body = json.object().put("error", message).put("code", failure.client_code())
+  http.json(failure.status, body.finish())
+}
+
 // HOSTS lists the names that the server answers to, and DATABASE_URL names the database.
 pub fn main() {
   system.private_file_modes()
@@ -312,7 +323,7 @@ pub fn main() {
         port,
         http_config,
         request => access.sign_in(request, admin_token),
-        http.json_errors,
+        error_response,
         add_routes,
         order: queries.RefuseUnknown {},
       )

@@ -44,6 +44,7 @@ pub fn check_aircraft(edit tx: Tx, aircraft: Code) {
 }
 
 fn add_visit(planner: Planner, edit tx: Tx, new: NewVisit) -> Created<Visit> {
+  check_spelling(edit tx, new.aircraft)
   tx.execute("""
     insert into {access.aircraft_for(planner)} (registration) values ({new.aircraft})
     on conflict (registration) do nothing
@@ -52,6 +53,32 @@ fn add_visit(planner: Planner, edit tx: Tx, new: NewVisit) -> Created<Visit> {
     insert into {access.visits_for(planner)} (aircraft, title) values ({new.aircraft}, {new.title})
     returning *
     """)))
+}
+
+// Fails with 409 if the aircraft is known with other hyphens. Its other new visits then wait for
+// the commit, so two spellings can't both come first.
+fn check_spelling(edit tx: Tx, aircraft: Code) {
+  unhyphenated = aircraft.replace("-", "")
+  _ = tx.one<Int>("""
+    select 1 from pg_advisory_xact_lock(
+      hashtextextended(current_schema() || ' aircraft ' || {unhyphenated}, 0))
+    """)
+
+  // An older database may have several spellings, and each that has visits stands.
+  known = tx.one<Text>("""
+    select registration from {access.aircraft()} where replace(registration, '-', '') = {unhyphenated}
+    order by exists (select from {access.visits()} where visit.aircraft = aircraft.registration) desc,
+      registration = {aircraft} desc, registration
+    limit 1
+    """)
+    else return
+  if known != aircraft {
+    fail error.with_sentence(
+      error.conflict("That aircraft is known by another spelling.", code: "aircraft_spelling"),
+      `That aircraft is known as {known}.`,
+      [("known", known)],
+    )
+  }
 }
 
 data Filter is http.Query { aircraft: Code? = none }
