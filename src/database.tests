@@ -2,7 +2,7 @@
 import keys { KeyChecks }
 import sql
 import server/db { Db }
-import server/scenarios
+import server/scenarios { TestClient }
 import server/test_db
 import ./scene { Hangar, server_keys, with_hangar }
 
@@ -251,6 +251,29 @@ test "no aircraft comes to differ from another only in hyphens" {
     expect_refused("aircraft_keeps_its_spelling", [
       "insert into aircraft values ('N1')",
       "update aircraft set registration = 'GABCD' where registration = 'N1'",
+    ])
+  })
+}
+
+// Ida, who is account 3, does a job behind set 1, which Mo opens and closes. Returns account 4.
+fn set_up_idas_job(hangar: Hangar) -> TestClient {
+  _ = (hangar.add_job(["A"]), scene.sign(hangar.mo, 1, "opening"), scene.finish(hangar.ida, 1))
+  expect scene.sign(hangar.mo, 1, "closing").status() == 200
+  scene.add_person("ivy", :inspector)
+}
+
+test "a set can't be added as already passed or rejected" {
+  with_hangar(hangar => {
+    _ = (set_up_idas_job(hangar), hangar.next_visit())
+    expect_refused("set_is_added_uninspected", [
+      "update step_set set inspected_by = 4, inspected_at = now(), reason = 'Loose' where id = 1",
+      "insert into rejection values (1, 1, 'G-ABCD', array[]::bigint[])",
+      "insert into step_set values (2, 1, 'G-ABCD', 'A', 2, now(), 2, now(), 3, now(), null, 1)",
+    ])
+    expect hangar.plan() == "A inspection"
+
+    expect_refused("set_is_added_uninspected", [
+      "insert into step_set values (2, 2, 'G-ABCD', 'A', 2, now(), 2, now(), 4, now(), 'Loose')",
     ])
   })
 }
