@@ -24,17 +24,22 @@ fn set_up(hangar: Hangar) {
   expect hangar.plan() == "A opening, B closing, C inspection, D closing"
 }
 
-fn expect_refused(rule: Str, statements: [Sql]) {
+// Sends them as one transaction. Returns why that was refused, or none if it was saved.
+fn commit(statements: [Sql]) -> Text? {
   with db.Pool = db.new_pool(), Db = test_db.of_scene() {
     db.transaction(
       tx => for statement in statements { tx.execute(db.unchecked(statement)) }
     ) catch e {
-      expect e.operator_message().contains(rule)
-      return
+      return e.operator_message()
     }
   }
 
-  panic("the database took a write that breaks {rule}")
+  none
+}
+
+fn expect_refused(rule: Str, statements: [Sql]) {
+  why = commit(statements) else panic("the database took a write that breaks {rule}")
+  expect why.contains(rule)
 }
 
 test "the database refuses a write that breaks a rule" {
@@ -275,5 +280,56 @@ test "a set can't be added as already passed or rejected" {
     expect_refused("set_is_added_uninspected", [
       "insert into step_set values (2, 2, 'G-ABCD', 'A', 2, now(), 2, now(), 4, now(), 'Loose')",
     ])
+  })
+}
+
+const reject_set_2: Sql = """
+  with listed as (insert into rejection values (2, 2, 'G-ABCD', array[]::bigint[]))
+  update step_set set inspected_by = 4, inspected_at = now(), reason = 'Loose' where id = 2
+  """
+
+// Ways to add set 3, as the rework of set 2 or beside it, with each number of steps signed.
+fn imports() -> List<List<Sql>> {
+  [
+    [
+      reject_set_2,
+      "insert into step_set values (3, 1, 'G-ABCD', 'A', 2, now(), 2, now(), 3, now(), null, 2)",
+    ],
+    [
+      reject_set_2,
+      "insert into step_set values (3, 1, 'G-ABCD', 'A', 2, now(), 2, now(), null, null, null, 2)",
+    ],
+    [
+      reject_set_2,
+      "insert into step_set values (3, 1, 'G-ABCD', 'A', 2, now(), null, null, null, null, null, 2)",
+    ],
+    [
+      reject_set_2,
+      "insert into step_set (id, visit_id, aircraft, panel, rework_of) values (3, 1, 'G-ABCD', 'A', 2)",
+    ],
+    ["insert into step_set values (3, 1, 'G-ABCD', 'A', 2, now(), 2, now(), 3, now())"],
+    ["insert into step_set values (3, 1, 'G-ABCD', 'A', 2, now(), 2, now())"],
+    ["insert into step_set values (3, 1, 'G-ABCD', 'A', 2, now())"],
+    ["insert into step_set values (3, 1, 'G-ABCD', 'A')"],
+  ]
+}
+
+test "no import gets a rejected panel passed by the person whose job was rejected" {
+  statements = each(imports())
+  with_hangar(hangar => {
+    expect scene.reject(set_up_idas_job(hangar), 1).status() == 200
+    hangar.open_and_close(2)
+    ida_passes: Sql = """
+      update step_set set (opened_by, opened_at, closed_by, closed_at, inspected_by, inspected_at)
+        = (2, now(), 2, now(), 3, now())
+      where id = 3 and inspected_by is null
+      """
+    expect commit(statements + [ida_passes]) is not none
+    expect hangar.mo.get("/aircraft/G-ABCD/rejections").text_at("items.0.status") == "open"
+
+    // Someone else may pass it, even in one transaction.
+    ivy_passes: Sql = "update step_set set inspected_by = 4, inspected_at = now() where id = 3"
+    expect commit(imports()[1] + [ivy_passes]) is none
+    expect hangar.plan() == "A rejected, A rework rejected, A rework done"
   })
 }
