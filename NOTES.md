@@ -23,6 +23,7 @@ There are none.
 17. Calling off a visit changes no job or step of another visit.
 18. A visit's `work_left` is never all zeros while it has an unfinished redo job.
 19. No aircraft is added that differs from another only in hyphens.
+20. No set is added already inspected, even by an import.
 
 ## Other rules
 - Canceling a job is final. To get the work back, copy its template again.

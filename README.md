@@ -111,7 +111,7 @@ Those say what can't happen. What's allowed is **proved of the functions that de
 - A rejection has asked for its reason to be saved, for a set to be marked as its rework, and for a place in the list of rejections.
 - A call-off has asked for each planned or deferred job that it found, apart from redo jobs, to be taken off its steps and canceled. It asks that for no other job.
 
-**Checked by the database at every commit** (src/database.stet). That covers other programs' writes too, with one gap: a set that's inserted already inspected skips the checks on rejections and rework. No route inserts one.
+**Checked by the database at every commit** (src/database.stet). That covers other programs' writes too, though not their signers' roles, their times or the order of their ids.
 - Signed steps, signed jobs and canceled jobs aren't deleted or changed. A closing is in the same row as its opening.
 - A signed job stays behind the sets that it was signed behind.
 - No closed set has an unfinished job, and no inspector has signed the same set's other steps or its jobs.
@@ -119,6 +119,8 @@ Those say what can't happen. What's allowed is **proved of the functions that de
 - A set's steps are signed in order, and a job only while its panels are open. An aircraft's panel has one uninspected opening or rework set at a time.
 - A job keeps its panels, and no job, set or visit changes aircraft.
 - A set that's being rejected gets a rework set and a place in the list. Neither is deleted, and its reason and redo jobs don't change. Nobody inspects rework who worked on a set that led to it.
+- No set is added already inspected, and a rejected panel's later sets aren't inspected ahead of its rework.
+- No aircraft is renamed, or added if it differs from another only in hyphens.
 - A redo job isn't canceled or deleted, and a job has one unfinished redo job at most.
 
 **Only tested,** besides what's named above:

@@ -350,5 +350,19 @@ pub Migrations is db.Schema {
       "aircraft",
       "new.registration = old.registration",
     ),
+    // The rules on rejections and rework are checked as an update signs the inspection.
+    db_rules.on_insert("set_is_added_uninspected", "step_set", "new.inspected_by is null"),
+    // A set that one update signs in full never holds its panel, but its pass would clear a
+    // rejection.
+    db_rules.on_update(
+      "rework_is_inspected_first",
+      "step_set",
+      """
+        new.inspected_by is null or not exists (
+          select 1 from step_set rework
+          where rework.visit_id = new.visit_id and rework.panel = new.panel
+            and rework.rework_of < new.id and rework.inspected_by is null)
+        """,
+    ),
   ]
 }
