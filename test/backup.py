@@ -1,0 +1,89 @@
+#!/usr/bin/env python3
+"""A backup has rows that the database would refuse as new ones. It still has to restore, and to
+keep its rules afterwards.
+"""
+import contextlib
+import json
+import os
+import subprocess
+import time
+import urllib.request
+
+ADMIN = "an admin token for this test"
+DATABASE = os.environ["DATABASE_URL"]
+
+
+def call(token, method, path, body=None):
+    data = None if body is None else json.dumps(body).encode()
+    headers = {"authorization": f"Bearer {token}", "content-type": "application/json"}
+    request = urllib.request.Request(os.environ["URL"] + path, data, headers, method=method)
+    with urllib.request.urlopen(request, timeout=60) as reply:
+        return json.load(reply)
+
+
+@contextlib.contextmanager
+def serving():
+    with open("server.log", "a") as log:
+        settings = dict(os.environ, ADMIN_TOKEN=ADMIN)
+        server = subprocess.Popen([os.environ["PROGRAM"]], env=settings, stdout=log, stderr=log)
+    try:
+        deadline = time.monotonic() + 60
+        while True:
+            try:
+                call(ADMIN, "GET", "/accounts")
+                break
+            except OSError:
+                assert time.monotonic() < deadline, "the server didn't start"
+                time.sleep(0.1)
+        yield
+    finally:
+        server.terminate()
+        server.wait()
+
+
+def refusal(statements):
+    """What the database said against them, which is nothing if it saved them."""
+    run = subprocess.run(["psql", "-Xq", "-d", DATABASE, "-c", statements], capture_output=True, text=True)
+    return run.stderr if run.returncode else ""
+
+
+def add_person(role):
+    account = call(ADMIN, "POST", "/accounts", {"name": role, "role": role})
+    return call(ADMIN, "POST", f"/accounts/{account['id']}/token")["token"]
+
+
+def shown():
+    paths = ["/visits", "/visits/1/jobs", "/visits/1/step-sets", "/aircraft/G-ABCD/rejections"]
+    return [call(ADMIN, "GET", path) for path in paths]
+
+
+with serving():
+    planner, mechanic, inspector = (add_person(role) for role in ("planner", "mechanic", "inspector"))
+    call(planner, "PUT", "/templates/DUCT", {"title": "Check the duct", "panels": ["191AL"]})
+    call(planner, "POST", "/visits", {"aircraft": "G-ABCD", "title": "C check"})
+    call(planner, "POST", "/visits/1/jobs", {"template": "DUCT"})
+    for n, verdict, body in [(1, "rejection", {"reason": "Loose", "jobs": [1]}), (2, "inspection", {})]:
+        for path in (f"/step-sets/{n}/opening", f"/jobs/{n}/finish", f"/step-sets/{n}/closing"):
+            call(mechanic, "POST", path)
+        call(inspector, "POST", f"/step-sets/{n}/{verdict}", body)
+
+    # This stands in for a second spelling that an older build saved.
+    assert "" == refusal("""
+        alter table aircraft disable trigger user;
+        insert into aircraft values ('GABCD');
+        alter table aircraft enable trigger user;
+        insert into visit (aircraft, title) values ('GABCD', 'Mistyped')""")
+    before = shown()
+
+subprocess.run(["pg_dump", "-Fc", "-f", "hangar.dump", "-d", DATABASE], check=True)
+assert "" == refusal("drop schema public cascade; create schema public")
+subprocess.run(["pg_restore", "--exit-on-error", "-d", DATABASE, "hangar.dump"], check=True)
+
+with serving():
+    assert shown() == before
+    call(planner, "POST", "/visits", {"aircraft": "GABCD", "title": "Next check"})
+
+assert "aircraft_has_one_spelling" in refusal("insert into aircraft values ('GA-BCD')")
+assert "set_is_added_uninspected" in refusal(
+    "insert into step_set values (default, 1, 'G-ABCD', '192AR', 2, now(), 2, now(), 3, now())"
+)
