@@ -83,12 +83,16 @@ test "nobody else can tell anything about a person's token" {
       _ = worlds.secretly(owner: ann, outsiders, () => admin().delete("/accounts/1/token"))
       expect outsiders.map(other => scene.sign(other, 1, "inspection").status()) == [403, 200, 401]
 
-      // The test can't make up a body that has to say nothing, so it's shown these too.
+      // The test can't make up these requests' bodies, so it's shown them too.
       expect outsiders.map(other => scene.sign(other, 2, "opening").status()) == [403, 200, 401]
       expect outsiders.map(other => scene.finish(other, 2).status()) == [403, 200, 401]
       expect outsiders.map(other => scene.reject(other, 3).status()) == [403, 200, 401]
       expect outsiders.map(other => other.post("/visits/{spare.visit}/call-off", "").status())
         == [200, 403, 401]
+      movable = hangar.add_job([])
+      expect outsiders.map(
+        other => Hangar { ..hangar, pat: other }.move(movable, spare.visit).status()
+      ) == [200, 403, 401]
       for action in ["resume", "cancel"] {
         expect outsiders.map(other => other.post("/jobs/{job}/{action}", "").status())
           == [200, 403, 401]
