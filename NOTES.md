@@ -37,7 +37,7 @@ There are none.
 - Changing someone's role or token waits for their writes that are under way, which go first. If that wait runs out of time, the admin gets an error and has to try again. A read that has begun may still be answered.
 - The admin has no account, and the admin's token can neither plan nor sign.
 - Where a body has to be empty or `{}`, it may have any content type. One of white space alone gets 400.
-- A query parameter that its route doesn't take gets 400 even if it has no value. That comes after a 401, and before the check of an account's role or of an idempotency key.
+- A query parameter that its route doesn't take gets 400 even if it has no value. That comes after a 401, or a 403 on the admin's routes, but before any other 403 and before an idempotency key is looked at.
 - A rejection's reason is kept as it was sent. Zero-width spaces count as white space, and a reason with a NUL gets 400.
 - A rejection gets an inspection's refusals before `not_behind`. A `jobs` of null lists none.
 - A job whose redo job is finished gets a new one if it's listed again, and a finished redo job can be listed itself. Canceling a finished one gets `wrong_status`, like any finished job.

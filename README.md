@@ -14,6 +14,8 @@ That serves http://127.0.0.1:8080 on a development database. In production, set 
 
 When you upgrade from a build that has no rejections, stop all of its copies first, since it would take a rejected set for a passed one. It won't start again on the upgraded database.
 
+Back it up with `pg_dump`, and restore the whole dump into an empty database. That adds the rules after the rows, some of which they'd refuse as new ones. It also brings back the tokens and roles of that time, so repeat any later changes to those.
+
 Once it's up, this plans two jobs behind one panel, opens it, and asks what's keeping it open:
 
     call() { curl -s -X "$2" "127.0.0.1:8080$3" -H "Authorization: Bearer $1" ${4:+--json "$4"}; echo; }
@@ -130,19 +132,24 @@ Those say what can't happen. What's allowed is **proved of the functions that de
 - The replies are right, including which jobs are keeping a panel open and a visit's `work_left`.
 - Sign-in finds the right account, reading needs a token, only the admin manages accounts, and tokens stay secret.
 - Taking away a token or a role waits for that person's writes.
-- Bad bodies are refused, a signature has the right time, and a retry is done once.
+- Bad bodies, and query parameters that a route doesn't take, are refused and change nothing.
+- An unknown panel gets 404, and an aircraft's second spelling gets `aircraft_spelling`, even in a race.
+- A signature has the right time, and a retry is done once.
 
 | Test | What it does |
 |-|-|
 | src/model.tests | Compares the server with a plain model after each request of three random days, with two aircraft and people who change roles |
 | src/rejections.tests, src/redo.tests, src/follow_up.tests | Follow rejections through their rework and redo jobs, and upgrade a database from before them |
 | src/call_off.tests | Calls off visits, including those with open panels, rework and redo jobs |
+| src/unused_input.tests | Sends every route query parameters, and every write bodies, that it doesn't use |
+| src/visits.tests | Tries random spellings of aircraft, and upgrades a database that has two of one |
 | src/locks.tests | Holds an aircraft's lock and queues pairs of requests behind it. Both have to wait, and end as if they had been sent in turn |
 | src/races.tests | Races people against each other, crashes the server and loses its replies |
 | src/lost_access.tests | Takes a token or a role away during each kind of write. Nothing may be saved once the admin has been answered |
 | src/access.tests | Tries every route in every role, and compares the hangar's tables before and after each kind of signature, and a call-off |
 | src/accounts.tests | Looks for a token in the log, in what's sent to the database and in other people's replies |
 | src/database.tests | Sends the database writes that break its rules |
+| test/backup.py | Restores a dump that has inspected sets and two spellings of an aircraft |
 | test/busy_hangar.py | Loads two real copies of the server at once, sends the largest rejection, and calls off 1,500 jobs |
 
 "Own work" goes by account, so the admin has to give each person just one.
