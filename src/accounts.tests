@@ -1,7 +1,9 @@
 import keys { KeyChecks }
 import server/scenarios { anonymous }
 import server/two_worlds
-import ./scene { Hangar, add_person, admin, refusal, server_keys, with_server, with_token }
+import ./scene {
+  Hangar, add_person, admin, post_account, refusal, server_keys, with_server, with_token,
+}
 
 with scenarios, Keys, KeyChecks = server_keys()
 
@@ -12,6 +14,17 @@ test "the admin adds accounts, each with its own name" {
     expect admin().post("/accounts", ann).body == `{"id":1,"name":"ann","role":"planner"}`
     expect refusal(admin().post("/accounts", ann)) == "name_taken"
     expect admin().post("/accounts", `{"name":"bo","role":"admin"}`).status() == 400
+  })
+}
+
+test "a name has 1 to 100 characters, and is compared exactly" {
+  with_server(() => {
+    for name in ["Mo", "mo", "Mo ", " ", "é".repeat(100)] {
+      expect post_account(name, :mechanic).status() == 201
+    }
+
+    expect refusal(post_account("Mo", :mechanic)) == "name_taken"
+    for name in ["", "é".repeat(101)] { expect post_account(name, :mechanic).status() == 400 }
   })
 }
 

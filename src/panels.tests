@@ -39,6 +39,15 @@ test "a panel is kept open by the unfinished jobs of the visit that opened it" {
   })
 }
 
+test "a bad cursor is refused while a panel has a set to show, even one that's closed" {
+  with_hangar(hangar => {
+    _ = hangar.do_job(["A"])
+    expect hangar.mo.get("{panel_a}?after=nonsense").status() == 400
+    _ = hangar.sign(hangar.ida, "A", "inspection")
+    expect hangar.mo.get("{panel_a}?after=nonsense").status() == 200
+  })
+}
+
 test "an unknown aircraft, or a misspelled panel, isn't reported as closed" {
   with_hangar(hangar => {
     expect hangar.mo.get("/aircraft/GABCD/panels/A").status() == 404

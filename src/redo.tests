@@ -90,6 +90,28 @@ test "once a redo job is finished, it or its first job can be listed again" {
   })
 }
 
+test "whoever did a rejected job can't inspect its rework, but can its redo job's other panel" {
+  with_hangar(hangar => {
+    (Hangar { mo, ida, .. }, ivy) = (hangar, scene.add_person("ivy", :inspector))
+    (pump, redo, panels) = (hangar.add_job(["191AL", "192AR"]), 2, ["191AL", "192AR"])
+    for panel in panels { expect hangar.sign(mo, panel, "opening").status() == 200 }
+    expect finish(ivy, pump).status() == 200
+    for panel in panels { expect hangar.sign(mo, panel, "closing").status() == 200 }
+
+    expect hangar.sign(ida, "192AR", "inspection").status() == 200
+    expect reject(ida, hangar.latest_set("191AL"), reason: "\u{200b}").status() == 400
+    expect reject(ida, hangar.latest_set("191AL"), [pump], "Loose").status() == 200
+
+    for panel in panels { expect hangar.sign(mo, panel, "opening").status() == 200 }
+    expect finish(mo, redo).status() == 200
+    for panel in panels { expect hangar.sign(mo, panel, "closing").status() == 200 }
+
+    expect refusal(hangar.sign(ivy, "191AL", "inspection")) == "own_work"
+    expect hangar.sign(ivy, "192AR", "inspection").status() == 200
+    expect mo.get("/aircraft/G-ABCD/rejections").text_at("items.0.status") == "open"
+  })
+}
+
 test "a deferred redo job is work that's left, in whichever visit has it" {
   with_hangar(hangar => {
     (ida, later, redo) = (hangar.ida, hangar.next_visit(), 2)

@@ -27,9 +27,12 @@ pub fn with_token(name: Str, token: Str) -> TestClient {
 
 pub fn admin() -> TestClient { with_token("admin", admin_token) }
 
+pub fn post_account(name: Str, role: Role) -> Reply {
+  admin().post("/accounts", json.object().put("name", name).put("role", role.name).finish())
+}
+
 pub fn add_person(name: Str, role: Role) -> TestClient {
-  body = json.object().put("name", name).put("role", role.name).finish()
-  id = admin().post("/accounts", body).int_at("id")
+  id = post_account(name, role).int_at("id")
   with_token(name, admin().post("/accounts/{id}/token", "").text_at("token"))
 }
 
@@ -37,8 +40,8 @@ pub fn put_template(planner: TestClient, code: Str, panels: [Str]) -> Reply {
   planner.put("/templates/{code}", json.object().put("title", code).put("panels", panels).finish())
 }
 
-pub fn post_visit(planner: TestClient, aircraft: Str) -> Reply {
-  planner.post("/visits", json.object().put("aircraft", aircraft).put("title", "C check").finish())
+pub fn post_visit(planner: TestClient, aircraft: Str, title: Str = "C check") -> Reply {
+  planner.post("/visits", json.object().put("aircraft", aircraft).put("title", title).finish())
 }
 
 pub fn add_visit(planner: TestClient, aircraft: Str = "G-ABCD") -> Int {

@@ -69,6 +69,31 @@ test "an aircraft's panel is open in one visit at a time" {
   })
 }
 
+test "two visits that wait for each other's panels are freed by moving a job" {
+  with_hangar(first => {
+    (Hangar { mo, ida, .. }, second) = (first, first.next_visit())
+    (_, pump) = (first.add_job(["191AL", "192AR"]), second.add_job(["191AL", "192AR"]))
+    expect first.sign(mo, "191AL", "opening").status() == 200
+    expect second.sign(mo, "192AR", "opening").status() == 200
+    for (reply, holder) in [
+      (first.sign(mo, "192AR", "opening"), second.visit),
+      (second.sign(mo, "191AL", "opening"), first.visit),
+    ] {
+      expect refusal(reply) == "panel_held"
+      expect reply.text_at("error")
+        == "This panel's opening in visit {holder} has to be closed and inspected first."
+    }
+
+    expect second.move(pump, first.visit).status() == 200
+    expect first.work_left() == [2, 1, 2, 2] and second.work_left() == [0, 0, 1, 1]
+
+    expect second.sign(mo, "192AR", "closing").status() == 200
+    expect refusal(first.sign(mo, "192AR", "opening")) == "panel_held"
+    expect second.sign(ida, "192AR", "inspection").status() == 200
+    expect first.sign(mo, "192AR", "opening").status() == 200
+  })
+}
+
 test "nobody inspects their own opening, job or closing, even after a promotion" {
   with_hangar(hangar => {
     crew = [hangar.mo, add_person("ivy", :inspector), add_person("ian", :inspector)]

@@ -1,4 +1,5 @@
 // Whoever sends a query parameter or a body means something by it, so neither may be ignored.
+import json
 import keys { KeyChecks }
 import server/scenarios { Reply, TestClient }
 import ./lost_access
@@ -72,6 +73,89 @@ test "a change of plan or of token whose body says anything changes nothing" {
 
     expect pat.post("/jobs/{pump}/resume", `{ }`).status() == 200
     expect hangar.work_left() == [2, 2, 2, 2]
+  })
+}
+
+test "a body that says too much is refused in its route's words, after the role and before the id" {
+  with_hangar(hangar => {
+    (Hangar { pat, mo, ida, .. }, admin) = (hangar, scene.admin())
+    _ = hangar.add_job(["191AL"])
+    signature: Str = "A signature's body has to be empty or \{}."
+    replan: Str = "A defer's, a resume's or a cancel's body has to be empty or \{}."
+    call_off: Str = "A call-off's body has to be empty or \{}."
+    token: Str = "A token request's body has to be empty or \{}."
+
+    body: Str = `{"x": 1}`
+    for (reply, message) in [
+      (mo.post("/step-sets/1/opening", body), signature),
+      (mo.post("/step-sets/999/opening", body), signature),
+      (mo.post("/step-sets/1/closing", body), signature),
+      (ida.post("/step-sets/1/inspection", body), signature),
+      (mo.post("/jobs/1/finish", body), signature),
+      (pat.post("/jobs/1/defer", body), replan),
+      (pat.post("/jobs/1/resume", body), replan),
+      (pat.post("/jobs/1/cancel", body), replan),
+      (pat.post("/jobs/999/cancel", body), replan),
+      (pat.post("/visits/1/call-off", body), call_off),
+      (admin.post("/accounts/2/token", body), token),
+      (admin.call("DELETE", "/accounts/2/token", body), token),
+    ] {
+      expect reply.status() == 400 and reply.body == json.object().put("error", message).finish()
+    }
+
+    expect mo.post("/jobs/1/cancel", body).status() == 403
+  })
+}
+
+test "an unknown parameter is refused after a 401 or the admin's 403, but before a role's 403" {
+  with_hangar(hangar => {
+    (Hangar { pat, mo, .. }, stranger) = (hangar, scenarios.anonymous())
+    cancel = "/jobs/{hangar.add_job(["191AL"])}/cancel?x=1"
+    expect stranger.post(cancel, "").status() == 401
+    for person in [mo, pat] { expect refused_name(person.post(cancel, "")) == "x" }
+
+    token: Str = "/accounts/2/token?x=1"
+    expect [stranger, mo].map(other => other.post(token, "").status()) == [401, 403]
+    expect refused_name(scene.admin().post(token, "")) == "x"
+  })
+}
+
+test "a read's unknown parameter is refused before its path, its filters or its body are read" {
+  with_hangar(hangar => {
+    for path in ["/visits/99/jobs?x=1", "/visits/one/jobs?x=1", "/visits/1/jobs?limit=0&x=1"] {
+      expect refused_name(hangar.mo.get(path)) == "x"
+    }
+
+    too_large = " ".repeat(70_000)
+    expect hangar.mo.call("GET", "/visits/1/jobs", too_large).status() == 413
+    expect refused_name(hangar.mo.call("GET", "/visits/1/jobs?x=1", too_large)) == "x"
+  })
+}
+
+test "an idempotency key only repeats its own request, and doesn't excuse a parameter" {
+  with_hangar(hangar => {
+    (duct, pump) = (hangar.add_job(["191AL"]), hangar.add_job(["191AL", "192AR"]))
+    retrying = Hangar { ..hangar, pat: hangar.pat.with_header("idempotency-key", "defer") }
+    (first, again) = (retrying.replan(duct, "defer"), retrying.replan(duct, "defer"))
+    expect (first.status(), again.status()) == (200, 200) and again.body == first.body
+
+    expect scene.refusal(retrying.replan(pump, "defer")) == "key_reused"
+    expect hangar.mo.get("/jobs/{pump}").text_at("status") == "planned"
+    expect refused_name(retrying.pat.post("/jobs/{duct}/defer?x=1", "")) == "x"
+  })
+}
+
+test "an empty filter is ignored, and one that's repeated or out of range is refused" {
+  with_hangar(hangar => {
+    _ = (hangar.replan(hangar.add_job(["191AL"]), "defer"), hangar.add_job(["191AL", "192AR"]))
+    for query in ["status=", "panel=", "limit=100"] {
+      expect hangar.mo.get("/visits/1/jobs?{query}").int_at("items.size") == 2
+    }
+
+    for query in ["status=planned&status=deferred", "panel=191al", "limit=0", "limit=101"] {
+      reply = hangar.mo.get("/visits/1/jobs?{query}")
+      expect reply.status() == 400 and reply.text_at("error").starts_with(query.cut('=').0)
+    }
   })
 }
 

@@ -22,6 +22,15 @@ test "planners add visits, and anyone can list an aircraft's" {
   })
 }
 
+test "an aircraft has up to 40 characters, and a title 1 to 200" {
+  with_server(() => {
+    pat = add_person("pat", :planner)
+    expect post_visit(pat, "A".repeat(40), "é".repeat(200)).status() == 201
+    expect post_visit(pat, "A".repeat(41)).status() == 400
+    for title in ["", "é".repeat(201)] { expect post_visit(pat, "G-ABCD", title).status() == 400 }
+  })
+}
+
 test "a visit shows the work that's left" {
   scene.with_hangar(hangar => {
     (mo, visit) = (hangar.mo, "/visits/{hangar.visit}")
