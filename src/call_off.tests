@@ -1,6 +1,7 @@
 import json
 import keys { KeyChecks }
 import server/scenarios
+import ./examples
 import ./scene { Hangar, finish, refusal, reject, server_keys, sign, with_hangar }
 
 with scenarios, Keys, KeyChecks = server_keys()
@@ -79,7 +80,7 @@ test "a call-off leaves a moved job alone, and its visit can have jobs again" {
 }
 
 test "a call-off needs a planner, a visit and a body that says nothing" {
-  nothing: Str = each("", `{}`, " \{ }\n")
+  nothing = each(examples.bodies_that_say_nothing)
   with_hangar(hangar => {
     Hangar { pat, mo, ida, visit } = hangar
     (path, _) = ("/visits/{visit}/call-off", hangar.add_job(["A"]))
@@ -87,11 +88,7 @@ test "a call-off needs a planner, a visit and a body that says nothing" {
     before = scene.stored_values()
     for other in [mo, ida, scene.admin()] { expect other.post(path, "").status() == 403 }
     expect scenarios.anonymous().post(path, "").status() == 401
-    for body in [`{"jobs": [1]}`, `{"jobs":[]}`, "[1]", "[]", "null", "1", " "] {
-      expect pat.post(path, body).status() == 400
-    }
-
-    expect pat.post(path, "jobs=1", :form).status() == 400
+    examples.expect_refuses_bodies(pat, path)
     expect pat.post("/visits/99/call-off", nothing).status() == 404
     expect scene.stored_values() == before
     expect hangar.work_left() == [1, 1, 1, 1]

@@ -2,10 +2,11 @@
 import keys { KeyChecks }
 import tasks
 import server/db { Db }
-import server/scenarios { Reply, TestClient }
+import server/scenarios
 import server/test_db
 import ./access { Role }
-import ./scene { Hangar, admin, server_keys, with_hangar }
+import ./examples
+import ./scene { admin, server_keys, with_hangar }
 
 with scenarios, Keys, KeyChecks = server_keys()
 
@@ -77,70 +78,6 @@ test "a busy token can't put off its own revocation, and holds up nobody else's"
 
 // ## Every route
 
-// A request that succeeds after `set_up`.
-pub data Write { role: Role, method: Text, route: Text, id: Text = "", body: Text = `{}` }
-
-pub fn writes() -> List<Write> {
-  [
-    Write {
-      role: :planner,
-      method: "PUT",
-      route: "/templates/:code",
-      id: "JOB",
-      body: `{"title":"New","panels":[]}`,
-    },
-    Write {
-      role: :planner,
-      method: "POST",
-      route: "/visits",
-      body: `{"aircraft":"N123","title":"New"}`,
-    },
-    Write {
-      role: :planner,
-      method: "POST",
-      route: "/visits/:visit_id/jobs",
-      id: "1",
-      body: `{"template":"JOB"}`,
-    },
-    Write { role: :planner, method: "POST", route: "/visits/:id/call-off", id: "1" },
-    Write { role: :planner, method: "POST", route: "/jobs/:id/defer", id: "1" },
-    Write { role: :planner, method: "POST", route: "/jobs/:id/resume", id: "3" },
-    Write { role: :planner, method: "POST", route: "/jobs/:id/cancel", id: "1" },
-    Write {
-      role: :planner,
-      method: "POST",
-      route: "/jobs/:id/move",
-      id: "1",
-      body: `{"visit_id":2}`,
-    },
-    Write { role: :mechanic, method: "POST", route: "/step-sets/:id/opening", id: "1" },
-    Write { role: :mechanic, method: "POST", route: "/jobs/:id/finish", id: "2" },
-    Write { role: :mechanic, method: "POST", route: "/step-sets/:id/closing", id: "3" },
-    Write { role: :inspector, method: "POST", route: "/step-sets/:id/inspection", id: "4" },
-    Write {
-      role: :inspector,
-      method: "POST",
-      route: "/step-sets/:id/rejection",
-      id: "4",
-      body: `{"reason":"Loose"}`,
-    },
-  ]
-}
-
-// Each job has the id of its set. A is unopened, B is kept open, C is open with its job deferred,
-// and D is closed.
-pub fn set_up(hangar: Hangar) {
-  for panel in ["A", "B", "C", "D"] { _ = hangar.add_job([panel]) }
-  for set in 2..=4 { _ = scene.sign(hangar.mo, set, "opening") }
-  _ = (hangar.replan(3, "defer"), scene.finish(hangar.mo, 4), scene.sign(hangar.mo, 4, "closing"))
-  _ = scene.add_visit(hangar.pat)
-}
-
-fn Write.send(self, client: TestClient) -> Reply {
-  parts = @route.split('/').map(part => if part.starts_with(":") { copy @id } else { "{part}" })
-  client.call(@method, parts.join("/"), @body)
-}
-
 type Loss = revoked_token | replaced_token | changed_role
 
 fn take_away(loss: Loss, account: Int, role: Role) {
@@ -156,7 +93,8 @@ test "every route that someone with an account can write by is tried here" {
   scene.with_server(() => {
     served = scenarios.served_routes()
       .filter(((method, route)) => method != "GET" and not route.starts_with("/accounts"))
-    expect served.sorted() == writes().map(write => (copy write.method, copy write.route)).sorted()
+    tried = examples.crew_writes().map(write => (copy write.method, copy write.route))
+    expect served.sorted() == tried.sorted()
   })
 }
 
@@ -164,16 +102,17 @@ type Delay = slow_body | queue
 
 test "once the admin has been answered, nothing is saved by the access that was taken away" {
   set_time_limit(5m)
-  (write, loss, delay) = (each(writes()), each(Loss.all), each(Delay.all))
+  (write, loss, delay) = (each(examples.crew_writes()), each(Loss.all), each(Delay.all))
+  role = write.role else panic("the crew all have roles")
   with_hangar(hangar => {
-    set_up(hangar)
-    (person, account) = (scene.add_person("leaver", write.role), 4)
+    examples.set_up(hangar)
+    (person, account) = (scene.add_person("leaver", role), 4)
     client = if delay == :slow_body { person.with_slow_body(1s) } else { person }
     (_, reply, stored_when_told) = tasks.all(
       () => if delay == :queue { hold_up_writes() },
       () => after(100ms, () => write.send(client)),
       () => after(200ms, () => {
-        take_away(loss, account, write.role)
+        take_away(loss, account, role)
         scene.stored_values()
       }),
     )

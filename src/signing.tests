@@ -1,5 +1,6 @@
 import keys { KeyChecks }
 import server/scenarios
+import ./examples
 import ./scene { Hangar, add_person, admin, finish, refusal, server_keys, with_hangar }
 
 with scenarios, Keys, KeyChecks = server_keys()
@@ -112,7 +113,7 @@ test "nobody inspects their own opening, job or closing, even after a promotion"
 }
 
 test "a signature whose body says anything gets 400, and signs nothing" {
-  nothing: Str = each("", `{}`, " \{ }\n")
+  nothing = each(examples.bodies_that_say_nothing)
   with_hangar(hangar => {
     Hangar { mo, ida, .. } = hangar
     _ = hangar.add_job(["A"])
@@ -122,24 +123,7 @@ test "a signature whose body says anything gets 400, and signs nothing" {
       (mo, "/step-sets/1/closing"),
       (ida, "/step-sets/1/inspection"),
     ] {
-      before = scene.stored_values()
-      for body in [
-        `{"result":"failed"}`,
-        `{"a":null}`,
-        `{}{}`,
-        `{`,
-        "[]",
-        "null",
-        `""`,
-        "no",
-        " ",
-      ] {
-        expect signer.post(path, body).status() == 400
-      }
-
-      expect signer.post(path, "result=failed", :form).status() == 400
-      expect signer.post(path, "failed", :text).status() == 400
-      expect scene.stored_values() == before
+      examples.expect_refuses_bodies(signer, path)
 
       // `curl -d` calls its body a form.
       expect signer.post(path, nothing, :form).status() == 200

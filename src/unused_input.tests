@@ -1,8 +1,8 @@
 // Whoever sends a query parameter or a body means something by it, so neither may be ignored.
 import json
 import keys { KeyChecks }
-import server/scenarios { Reply, TestClient }
-import ./lost_access
+import server/scenarios { Reply }
+import ./examples { Example }
 import ./scene { Hangar, server_keys, with_hangar }
 
 with scenarios, Keys, KeyChecks = server_keys()
@@ -161,79 +161,39 @@ test "an empty filter is ignored, and one that's repeated or out of range is ref
 
 // ## Every route
 
-// A request that succeeds after `lost_access.set_up`. `id` is for its path.
-data Example { client: TestClient, method: Text, route: Text, id: Text = "1", body: Text = `{}` }
-
-fn Example.send(self, query: Str = "") -> Reply {
-  parts = @route.split('/').map(part => match part {
-    ":aircraft" => "G-ABCD"
-    ":panel" => "B"
-    ":code" => "JOB"
-    else => if part.starts_with(":") { @id[..] } else { part }
+test "every route that's served is tried here" {
+  scene.with_server(() => {
+    served = scenarios.served_routes().filter(((_, route)) => route != "/healthz")
+    tried = (examples.writes() + examples.reads()).map(one => (copy one.method, copy one.route))
+    expect served.sorted() == tried.sorted()
   })
-
-  @client.call(@method, parts.join("/") + query, @body)
-}
-
-const admin_writes: List<(Text, Text, Text)> = [
-  ("POST", "/accounts", `{"name":"bo","role":"planner"}`),
-  ("PATCH", "/accounts/:id", `{"role":"mechanic"}`),
-  ("POST", "/accounts/:id/token", `{}`),
-  ("DELETE", "/accounts/:id/token", `{}`),
-]
-
-// One for each route that's served, so a write that's added later needs one too.
-fn examples(hangar: Hangar) -> List<Example> {
-  var all = admin_writes.map(((method, route, body)) => {
-    Example { client: scene.admin(), method, route, body }
-  })
-
-  for write in lost_access.writes() {
-    lost_access.Write { role, method, route, id, body } = write
-    client = match role {
-      :planner => hangar.pat
-      :mechanic => hangar.mo
-      :inspector => hangar.ida
-    }
-
-    all.push(Example { client, method, route, id, body })
-  }
-
-  served = scenarios.served_routes().filter(((_, route)) => route != "/healthz")
-  for (method, route) in served {
-    if method == "GET" {
-      all.push(Example { client: hangar.mo, method, route, body: "" })
-    }
-  }
-
-  expect all.map(example => (copy example.method, copy example.route)).sorted() == served.sorted()
-  all
 }
 
 // No parameter may be "!", so a read that looks at one refuses it too, and only one that ignores it
 // would succeed.
 test "no route ignores a query parameter, even one that another route takes" {
   with_hangar(hangar => {
-    lost_access.set_up(hangar)
+    examples.set_up(hangar)
     before = scene.stored_values()
-    for example in examples(hangar) {
+    for example in examples.writes() + examples.reads() {
+      client = example.sender(hangar)
       for name in ["after", "limit", "aircraft", "panel", "status", "next_step", "id", "jobs"] {
-        reply = example.send("?{name}=!")
+        reply = example.send(client, "?{name}=!")
         expect reply.status() == 400 and reply.text_at("error").starts_with(name)
       }
 
       for query in ["?x", "?x=", "?&x=1", "?%78=1", "?x=1&x=2", "?x=%zz", "?x=1;limit=1"] {
-        expect refused_name(example.send(query)) == "x"
+        expect refused_name(example.send(client, query)) == "x"
       }
 
       for query in ["?=1", "?=", "??", "?%zz", "?%00", "?%ff", "?LIMIT=1", "?limit=1&x=1"] {
-        expect example.send(query).status() == 400
+        expect example.send(client, query).status() == 400
       }
 
       if example.method == "GET" {
-        expect example.send("?").status() == 200
+        expect example.send(client, "?").status() == 200
       } else {
-        expect refused_name(example.send("?limit=1")) == "limit"
+        expect refused_name(example.send(client, "?limit=1")) == "limit"
       }
     }
 
@@ -242,28 +202,19 @@ test "no route ignores a query parameter, even one that another route takes" {
 }
 
 test "no write ignores any of its body" {
-  at = each(0..admin_writes.size + lost_access.writes().size)
+  example = each(examples.writes())
   with_hangar(hangar => {
-    lost_access.set_up(hangar)
-    (example, before) = (examples(hangar)[at], scene.stored_values())
-    rest = example.body.trim_prefix(`{`)
-
-    var bodies: List<Text> = [
-      `{"x":1` + if rest == `}` { `}` } else { ",{rest}" },
-      " ",
-      "[]",
-      "null",
-    ]
-    for other in "\u{0}\u{b}\u{c}\u{1f}\u{85}\u{a0}\u{2028}\u{feff}x".chars {
-      bodies.append(["{other}\{{rest}", "\{{other}{rest}", "\{{rest}{other}"])
+    examples.set_up(hangar)
+    (client, before) = (example.sender(hangar), scene.stored_values())
+    for body in examples.near_misses(example.body) {
+      expect Example { ..example, body }.send(client).status() == 400
     }
 
-    for body in bodies { expect Example { ..example, body }.send().status() == 400 }
     expect scene.stored_values() == before
 
-    space = " \t\r\n"
+    (space, rest) = (" \t\r\n", example.body.trim_prefix(`{`))
     spaced = Example { ..example, body: "{space}\{{space}{rest}{space}" }
-    expect spaced.send("?").status() is 200 | 201 | 204
+    expect spaced.send(client, "?").status() is 200 | 201 | 204
     expect scene.stored_values() != before
   })
 }
