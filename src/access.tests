@@ -42,7 +42,7 @@ fn set_up_aircraft(name: Str) -> Customer {
     expect scene.reject(ida, set, [botched]).status() == 200
   }
 
-  withdrawn = Hangar { ..hangar, visit: scene.add_visit(pat, aircraft) }
+  withdrawn = hangar.next_visit(aircraft)
   _ = withdrawn.add_job(["E"])
   expect withdrawn.call_off().status() == 200
 

@@ -93,8 +93,8 @@ test "one pass clears each rejection that led to it, but not by whoever did the 
 
 test "the list has all of one aircraft's visits, in pages, in the order that they were rejected" {
   with_hangar(hangar => {
-    Hangar { pat, mo, ida, .. } = hangar
-    other = Hangar { ..hangar, visit: scene.add_visit(pat, "N123") }
+    Hangar { mo, ida, .. } = hangar
+    other = hangar.next_visit("N123")
     _ = (hangar.do_job(["A", "B"]), hangar.next_visit().do_job(["C"]), other.do_job(["A"]))
     expect rejections(hangar) == ""
     for set in [2, 4, 3, 1] { _ = reject(ida, set) }

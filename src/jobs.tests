@@ -11,7 +11,7 @@ test "a visit's jobs share one set of steps for each panel" {
     _ = hangar.add_job([])
     expect hangar.plan() == "A opening, B opening, C opening"
 
-    later = Hangar { ..hangar, visit: scene.add_visit(hangar.pat) }
+    later = hangar.next_visit()
     _ = later.add_job(["B"])
     expect later.plan() == "B opening"
 
@@ -60,7 +60,7 @@ test "unsigned steps go with their last job" {
 
 test "a moved job leaves one visit's steps and joins another's, even if it was deferred" {
   with_hangar(hangar => {
-    later = Hangar { ..hangar, visit: scene.add_visit(hangar.pat) }
+    later = hangar.next_visit()
     (job, deferred) = (hangar.add_job(["A", "B"]), hangar.add_job(["D"]))
     _ = (hangar.add_job(["A"]), later.add_job(["B", "C"]), hangar.replan(deferred, "defer"))
 

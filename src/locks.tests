@@ -47,7 +47,7 @@ fn Bay.send(self, request: Request) -> Reply {
 }
 
 fn new_bay(hangar: Hangar, aircraft: Str, history: [Request]) -> Bay {
-  visits = List.filled_by(2, _ => Hangar { ..hangar, visit: scene.add_visit(hangar.pat, aircraft) })
+  visits = List.filled_by(2, _ => hangar.next_visit(aircraft))
   jobs = visits.map(visit => visit.add_job(["A"]))
   sets = visits.map(each => each.mo.get("/visits/{each.visit}/step-sets").int_at("items.0.id"))
   (first, second) = (visits[0], visits[1])

@@ -11,10 +11,7 @@ test "a panel is kept open by the unfinished jobs of the visit that opened it" {
   with_hangar(hangar => {
     mo = hangar.mo
     behind = List.filled_by(4, _ => hangar.add_job(["A"]))
-    _ = (
-      hangar.add_job(["B"]),
-      Hangar { ..hangar, visit: scene.add_visit(hangar.pat) }.add_job(["A"]),
-    )
+    _ = (hangar.add_job(["B"]), hangar.next_visit().add_job(["A"]))
     expect mo.get(panel_a).text_at("is_open") == "false"
     expect mo.get(panel_a).int_at("kept_open_by.items.size") == 0
 
@@ -58,7 +55,7 @@ test "an unknown aircraft, or a misspelled panel, isn't reported as closed" {
 test "a panel is only known to an aircraft once one of its jobs has named it" {
   with_hangar(hangar => {
     (mo, later, panels) = (hangar.mo, hangar.next_visit(), "/aircraft/G-ABCD/panels")
-    other = Hangar { ..hangar, visit: scene.add_visit(hangar.pat, "G-WXYZ") }
+    other = hangar.next_visit("G-WXYZ")
     _ = (hangar.add_job(["191AL"]), hangar.sign(mo, "191AL", "opening"))
     _ = other.add_job(["191AL", "192AR"])
 

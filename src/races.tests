@@ -77,7 +77,7 @@ test "a job that races a closing either stops it or gets a fresh opening" {
 
 test "of two people who open a panel at once, in one visit or in two, only one signs" {
   with_hangar(hangar => {
-    twin = Hangar { ..hangar, visit: scene.add_visit(hangar.pat) }
+    twin = hangar.next_visit()
     _ = (hangar.add_job(["A"]), twin.add_job(["A"]))
     (crew, sets) = ([hangar.mo, hangar.ida], [1, each(1, 2)])
     expect at_once(2, i => scene.sign(crew[i], sets[i], "opening")).sorted() == [200, 409]

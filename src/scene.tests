@@ -59,8 +59,10 @@ pub fn with_hangar(scene: fn(Hangar)) {
   })
 }
 
-// The same people, at a new visit of the same aircraft.
-pub fn Hangar.next_visit(self) -> Hangar { Hangar { ..self, visit: add_visit(@pat) } }
+// The same people, at a new visit. It's of `with_hangar`'s aircraft, unless another is named.
+pub fn Hangar.next_visit(self, aircraft: Str = "G-ABCD") -> Hangar {
+  Hangar { ..self, visit: add_visit(@pat, aircraft) }
+}
 
 // Adds a job that needs these panels, and returns its id.
 pub fn Hangar.add_job(self, panels: [Str]) -> Int {

@@ -61,8 +61,8 @@ test "a new job shares an open panel, but gets a fresh opening once that's close
 
 test "an aircraft's panel is open in one visit at a time" {
   with_hangar(hangar => {
-    twin = Hangar { ..hangar, visit: scene.add_visit(hangar.pat) }
-    other = Hangar { ..hangar, visit: scene.add_visit(hangar.pat, "N123") }
+    twin = hangar.next_visit()
+    other = hangar.next_visit("N123")
     _ = (hangar.add_job(["A"]), twin.add_job(["A"]), other.add_job(["A"]))
     expect hangar.sign(hangar.mo, "A", "opening").status() == 200
     expect refusal(twin.sign(hangar.mo, "A", "opening")) == "panel_held"

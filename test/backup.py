@@ -2,43 +2,12 @@
 """A backup has rows that the database would refuse as new ones. It still has to restore, and to
 keep its rules afterwards.
 """
-import contextlib
-import json
 import os
 import subprocess
-import time
-import urllib.request
 
-ADMIN = "an admin token for this test"
+from hangar import ADMIN, add_crew, call, serving
+
 DATABASE = os.environ["DATABASE_URL"]
-
-
-def call(token, method, path, body=None):
-    data = None if body is None else json.dumps(body).encode()
-    headers = {"authorization": f"Bearer {token}", "content-type": "application/json"}
-    request = urllib.request.Request(os.environ["URL"] + path, data, headers, method=method)
-    with urllib.request.urlopen(request, timeout=60) as reply:
-        return json.load(reply)
-
-
-@contextlib.contextmanager
-def serving():
-    with open("server.log", "a") as log:
-        settings = dict(os.environ, ADMIN_TOKEN=ADMIN)
-        server = subprocess.Popen([os.environ["PROGRAM"]], env=settings, stdout=log, stderr=log)
-    try:
-        deadline = time.monotonic() + 60
-        while True:
-            try:
-                call(ADMIN, "GET", "/accounts")
-                break
-            except OSError:
-                assert time.monotonic() < deadline, "the server didn't start"
-                time.sleep(0.1)
-        yield
-    finally:
-        server.terminate()
-        server.wait()
 
 
 def refusal(statements):
@@ -47,18 +16,13 @@ def refusal(statements):
     return run.stderr if run.returncode else ""
 
 
-def add_person(role):
-    account = call(ADMIN, "POST", "/accounts", {"name": role, "role": role})
-    return call(ADMIN, "POST", f"/accounts/{account['id']}/token")["token"]
-
-
 def shown():
     paths = ["/visits", "/visits/1/jobs", "/visits/1/step-sets", "/aircraft/G-ABCD/rejections"]
     return [call(ADMIN, "GET", path) for path in paths]
 
 
 with serving():
-    planner, mechanic, inspector = (add_person(role) for role in ("planner", "mechanic", "inspector"))
+    planner, mechanic, inspector = add_crew()
     call(planner, "PUT", "/templates/DUCT", {"title": "Check the duct", "panels": ["191AL"]})
     call(planner, "POST", "/visits", {"aircraft": "G-ABCD", "title": "C check"})
     call(planner, "POST", "/visits/1/jobs", {"template": "DUCT"})

@@ -4,49 +4,15 @@
 Every request has to succeed. Then signatures race changes of plan, and the largest job goes through
 each route, as do the largest rejection and a heavy check's call-off. JOBS sets the size.
 """
-import http.client
-import json
 import os
 import random
-import subprocess
 import time
 from concurrent.futures import ThreadPoolExecutor
 
-ADMIN = "an admin token for this test"
-PORTS = [int(os.environ["PORT"]), int(os.environ["PORT"]) + 1]
+from hangar import ADMIN, add_crew, call, send, serving
+
 JOBS = int(os.environ.get("JOBS", 300))
 PEOPLE_AT_ONCE = 16
-
-
-def send(token, method, path, body=None, port=None):
-    connection = http.client.HTTPConnection("127.0.0.1", port or random.choice(PORTS), timeout=60)
-    headers = {"authorization": f"Bearer {token}", "content-type": "application/json"}
-    connection.request(method, path, None if body is None else json.dumps(body), headers)
-    reply = connection.getresponse()
-    text = reply.read()
-    connection.close()
-    return reply.status, text
-
-
-def call(token, method, path, body=None, port=None):
-    status, text = send(token, method, path, body, port)
-    assert status in (200, 201), (method, path, status, text)
-    return json.loads(text)
-
-
-def wait_until_up(port):
-    deadline = time.monotonic() + 60
-    while True:
-        try:
-            return call(ADMIN, "GET", "/accounts", port=port)
-        except ConnectionError:
-            assert time.monotonic() < deadline, "the server didn't start"
-            time.sleep(0.1)
-
-
-def add_person(role):
-    account = call(ADMIN, "POST", "/accounts", {"name": role, "role": role})
-    return call(ADMIN, "POST", f"/accounts/{account['id']}/token")["token"]
 
 
 def every(path):
@@ -183,7 +149,7 @@ def call_off(crew, aircraft, templates, count, panels):
 
 
 def run():
-    crew = [add_person(role) for role in ("planner", "mechanic", "inspector")]
+    crew = add_crew()
     rng = random.Random(1)
     templates = [f"T{n}" for n in range(JOBS // 5)]
     for code in templates:
@@ -212,16 +178,5 @@ def run():
     call_off(crew, "G-GONE", zones, count=1500, panels=300)
 
 
-servers = []
-try:
-    for port in PORTS:
-        settings = dict(os.environ, PORT=str(port), ADMIN_TOKEN=ADMIN)
-        with open(f"server-{port}.log", "w") as log:
-            servers.append(subprocess.Popen([os.environ["PROGRAM"]], env=settings, stdout=log, stderr=log))
-    for port in PORTS:
-        wait_until_up(port)
+with serving(copies=2):
     run()
-finally:
-    for server in servers:
-        server.terminate()
-        server.wait()
