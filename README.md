@@ -105,7 +105,7 @@ Each takes a bearer token, apart from `GET /healthz`, which doesn't ask the data
 Those say what can't happen. What's allowed is **proved of the functions that decide** (src/steps.stet, src/job_status.stet and `signing.sign_job`). That the routes carry out these decisions is only tested.
 - A set's steps can't be skipped, and its next step is refused only for a reason above.
 - A planned job can be finished whenever its panels are open.
-- A job's status allows canceling it exactly when it's planned or deferred.
+- A job can be canceled exactly when it's planned or deferred, and isn't a redo job.
 - When a job leaves its sets, those chosen for removal are exactly the unopened ones that no job needs and that aren't rework.
 - A new job is given its panel's unclosed set to share, whenever there is one.
 

@@ -45,6 +45,10 @@ fn call_off_visit(planner: Planner, edit tx: Tx, id: Int, body: http.Body) -> Ca
 // Just what decides whether a job can be canceled, since a visit may have thousands.
 data JobState is Row { id: Int, status: Status, redo_of: Int? }
 
+fn JobState.can_be_canceled(self) -> Bool {
+  job_status.after(@status, :cancel, is_redo: @redo_of is not none) == :becomes(:canceled)
+}
+
 fn unfinished_jobs(edit tx: Tx, visit: Visit) -> List<JobState> {
   tx.all<JobState>("""
     select id, status, redo_of from {access.jobs()}
@@ -59,9 +63,7 @@ fn to_cancel(jobs: [JobState]) -> List<Int> {
     if job.status is :planned | :deferred and job.redo_of is none { result.has(job.id) }
   }
 
-  jobs
-    .filter(job => job_status.after(job.status, :cancel) == :canceled and job.redo_of is none)
-    .map(job => job.id)
+  jobs.filter(job => job.can_be_canceled()).map(job => job.id)
 }
 
 fn cancel(edit tx: Tx, planner: Planner, job_ids: [Int]) {

@@ -130,10 +130,15 @@ fn list_jobs(
   tx.page<Job>(rows, "id", paging.page())
 }
 
-// Fails with 409 if the job's status doesn't allow the action.
+// Fails with 409 if the job doesn't allow the action.
 pub fn Job.status_after(self, action: Action) -> Status {
-  job_status.after(@status, action)
-    else fail error.conflict("Can't {action} a job that's {@status}.", code: "wrong_status")
+  match job_status.after(@status, action, is_redo: @redo_of is not none) {
+    :becomes(status) => status
+    :wrong_status =>
+      fail error.conflict("Can't {action} a job that's {@status}.", code: "wrong_status")
+    :redo_required =>
+      fail error.conflict("A rejection needs this job to be done.", code: "redo_required")
+  }
 }
 
 // Whoever resumes a job with {"visit_id": 41} doesn't mean to plan it in its old visit.
@@ -162,19 +167,27 @@ fn cancel_job(planner: Planner, edit tx: Tx, id: Int, body: http.Body) -> Job {
 data Move is Json { visit_id: Int }
 
 fn move_job(planner: Planner, edit tx: Tx, id: Int, move: Move) -> Job {
-  replan(edit tx, planner, id, :move, move.visit_id)
+  replan(edit tx, planner, id, :move_to(move.visit_id))
+}
+
+// What a planner can do to a job. A move has the id of the visit that the job goes to.
+type PlanChange = defer | resume | cancel | move_to(Int)
+
+fn PlanChange.action(self) -> Action {
+  match self {
+    :defer => :defer
+    :resume => :resume
+    :cancel => :cancel
+    :move_to(_) => :move
+  }
 }
 
 // Takes the job off its steps, and gives it steps again if it ends up planned.
-fn replan(edit tx: Tx, planner: Planner, id: Int, action: Action, moves_to: Int? = none) -> Job {
+fn replan(edit tx: Tx, planner: Planner, id: Int, change: PlanChange) -> Job {
   job = lock(edit tx, id)
-  status = job.status_after(action)
-  if status == :canceled and job.redo_of is not none {
-    fail error.conflict("A rejection needs this job to be done.", code: "redo_required")
-  }
-
+  status = job.status_after(change.action())
   home = visits.find(edit tx, job.visit_id)
-  visit = if moves_to is some(visit_id) { destination(edit tx, home, visit_id) } else { home }
+  visit = if change is :move_to(visit_id) { destination(edit tx, home, visit_id) } else { home }
   changed = Job { ..job, status, visit_id: visit.id.value }
 
   planning.leave_steps(edit tx, planner, [id])
