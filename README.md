@@ -77,7 +77,7 @@ Each takes a bearer token, apart from `GET /healthz`, which doesn't ask the data
 - A set shows its `result` (`passed` or `rejected`), its `reason` and its `rework_of`, each null where it doesn't apply.
 - A rejection gives the visit a *rework set* for the panel: its unopened set if it has one, or else a new one. That's never removed as needless, and can be rejected in turn. Other visits can't open the panel until it has passed.
 - Whoever signed an opening, a closing or a job of the rejected sets can't pass or reject their rework. Whoever only rejected them can.
-- Each listed job must have been finished behind the set, or behind a rejected set that led to it. It stays finished, and the visit gets a *redo job*: a planned copy that names it in `redo_of`. If it has an unfinished one already, that's shared. A redo job can be deferred, resumed or moved, but not canceled.
+- Each listed job must have been finished behind the set, or behind a rejected set that led to it. It stays finished, and the visit gets a *redo job*: a planned copy that names it in `redo_of`. If it has one that's planned or deferred already, that's shared. A redo job can be deferred, resumed or moved, but not canceled.
 - A rejection is `cleared` once its panel has passed and its `redo_jobs` are finished. The list also has its `step_set_id`, `visit_id`, `panel`, `reason`, `signed_by` and `signed_at`.
 
 ## Calling off a visit
@@ -116,14 +116,14 @@ Those say what can't happen. What's allowed is **proved of the functions that de
 **Checked by the database at every commit** (src/database.stet). That covers other programs' writes too, though not their signers' roles, their times or the order of their ids.
 - Signed steps, signed jobs and canceled jobs aren't deleted or changed. A closing is in the same row as its opening.
 - A signed job stays behind the sets that it was signed behind.
-- No closed set has an unfinished job, and no inspector has signed the same set's other steps or its jobs.
+- No closed set has a planned job, and no inspector has signed the same set's other steps or its jobs.
 - A planned or a finished job has a set for each of its panels, and for no other. A deferred or a canceled one has none. A visit has at most one unclosed set for a panel, and no unopened set without a job, unless it's rework.
 - A set's steps are signed in order, and a job only while its panels are open. An aircraft's panel has one uninspected opening or rework set at a time.
 - A job keeps its panels, and no job, set or visit changes aircraft.
 - A set that's being rejected gets a rework set and a place in the list. Neither is deleted, and its reason and redo jobs don't change. Nobody inspects rework who worked on a set that led to it.
 - No set is added already inspected, and a rejected panel's later sets aren't inspected ahead of its rework.
 - No aircraft is renamed, or added if it differs from another only in hyphens.
-- A redo job isn't canceled or deleted, and a job has one unfinished redo job at most.
+- A redo job isn't canceled or deleted, and a job has at most one that's planned or deferred.
 
 **Only tested,** besides what's named above:
 - A request acts on the job or the set in its path, and takes the action that it names.

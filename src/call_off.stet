@@ -9,6 +9,7 @@ import server/verbs { Verbs }
 import ./access { Login, Planner }
 import ./bodies
 import ./job_status { Status }
+import ./jobs
 import ./planning
 import ./visits { Progress, Visit }
 
@@ -21,9 +22,9 @@ data CalledOff is Json { progress: format.Flat<Progress>, jobs_canceled: Int }
 fn call_off_visit(planner: Planner, edit tx: Tx, id: Int, body: http.Body) -> CalledOff {
   claim if succeeds {
     any visits.lock(_, asked) returned visit {
-      asked == id and any unfinished_jobs(_, home) returned found {
-        home == visit and any to_cancel(jobs) returned chosen {
-          jobs == found[..]
+      asked == id and any outstanding_jobs(_, home) returned found {
+        home == visit and any to_cancel(offered) returned chosen {
+          offered == found[..]
             and planning.leave_steps(_, _, chosen[..]) returned _
             and cancel(_, _, chosen[..]) returned _
             and result.jobs_canceled == chosen.size
@@ -36,7 +37,7 @@ fn call_off_visit(planner: Planner, edit tx: Tx, id: Int, body: http.Body) -> Ca
   bodies.check_says_nothing(body, "A call-off's body has to be empty or \{}.")
 
   visit = visits.lock(edit tx, id)
-  job_ids = to_cancel(unfinished_jobs(edit tx, visit))
+  job_ids = to_cancel(outstanding_jobs(edit tx, visit))
   planning.leave_steps(edit tx, planner, job_ids)
   cancel(edit tx, planner, job_ids)
   CalledOff { progress: format.Flat(visits.progress(edit tx, visit)), jobs_canceled: job_ids.size }
@@ -49,21 +50,20 @@ fn JobState.can_be_canceled(self) -> Bool {
   job_status.after(@status, :cancel, is_redo: @redo_of is not none) == :becomes(:canceled)
 }
 
-fn unfinished_jobs(edit tx: Tx, visit: Visit) -> List<JobState> {
-  tx.all<JobState>("""
-    select id, status, redo_of from {access.jobs()}
-    where visit_id = {visit.id} and status in ('planned', 'deferred')
-    """)
+fn outstanding_jobs(edit tx: Tx, visit: Visit) -> List<JobState> {
+  tx.all<JobState>(
+    "select id, status, redo_of from {jobs.outstanding()} where visit_id = {visit.id}"
+  )
 }
 
 // The ids of the jobs that a planner may cancel.
-fn to_cancel(jobs: [JobState]) -> List<Int> {
+fn to_cancel(found: [JobState]) -> List<Int> {
   // No job is missed, which would leave its steps on the mechanics' lists.
-  claim every job in jobs {
+  claim every job in found {
     if job.status is :planned | :deferred and job.redo_of is none { result.has(job.id) }
   }
 
-  jobs.filter(job => job.can_be_canceled()).map(job => job.id)
+  found.filter(job => job.can_be_canceled()).map(job => job.id)
 }
 
 fn cancel(edit tx: Tx, planner: Planner, job_ids: [Int]) {

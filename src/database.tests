@@ -10,7 +10,7 @@ with scenarios, Keys, KeyChecks = server_keys()
 
 // Mo is account 2, and Ida is 3. Each job has the id of its set.
 // 1. A is unopened.
-// 2. B is open, with its job unfinished.
+// 2. B is open, with its job planned.
 // 3. C is closed by Mo, and Ida did its job.
 // 4. D is open, and its job is canceled.
 fn set_up(hangar: Hangar) {
@@ -148,7 +148,7 @@ test "a canceled job stays canceled, and a job keeps its panels and its aircraft
     expect_refused("canceled_job_is_final", ["update job set status = 'deferred' where id = 4"])
     expect_refused("canceled_job_is_kept", ["delete from job where id = 4"])
 
-    // B could then be closed, though job 2 is unfinished.
+    // B could then be closed, though job 2 is planned.
     expect_refused("job_keeps_its_panels", [
       "delete from need where job_id = 2",
       "update job set panels = array[]::text[] where id = 2",

@@ -2,7 +2,9 @@
 import json { Json }
 import sql { Row }
 
-// A planned job is one that's unfinished, and is still to be done in its visit.
+// A planned job has its steps, and keeps its panels from being closed. It's what SPEC.md and the
+// code `jobs_unfinished` call unfinished. A deferred job has no steps, but can be planned again. A
+// job that's either of those is *outstanding*.
 pub type Status = planned | finished | deferred | canceled
 pub Status is Json
 pub Status is Row
@@ -28,7 +30,7 @@ claim every action: Action, is_redo: Bool { after(:finished, action, is_redo) ==
 // A canceled job stays canceled.
 claim every action: Action, is_redo: Bool { after(:canceled, action, is_redo) == :wrong_status }
 
-// Work is only dropped by canceling it, which any job that's still to be done allows, unless it's a
+// Work is only dropped by canceling it, which any outstanding job allows, unless it's a
 // redo job.
 claim every status: Status, action: Action, is_redo: Bool {
   (after(status, action, is_redo) == :becomes(:canceled))

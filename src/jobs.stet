@@ -70,6 +70,8 @@ pub fn relying_on(set_ids: [Int]) -> sql.Rows<Jobs> {
   )
 }
 
+pub fn outstanding() -> sql.Rows<Jobs> { access.jobs().where("status in ('planned', 'deferred')") }
+
 data NewJob is Json { template: Code }
 
 fn add_job(planner: Planner, edit tx: Tx, visit_id: Int, new: NewJob) -> Created<Job> {
@@ -79,11 +81,9 @@ fn add_job(planner: Planner, edit tx: Tx, visit_id: Int, new: NewJob) -> Created
   Created(plan(edit tx, planner.assigner(), visit, work))
 }
 
-// Returns the job's unfinished redo job, wherever that is, or else adds one to the visit.
+// Returns the job's outstanding redo job, wherever that is, or else adds one to the visit.
 pub fn redo(edit tx: Tx, inspector: Inspector, visit: Visit, job: Job) -> Job {
-  unfinished = tx.one<Job>("""
-    select * from {access.jobs()} where redo_of = {job.id} and status in ('planned', 'deferred')
-    """)
+  existing = tx.one<Job>("select * from {outstanding()} where redo_of = {job.id}")
   work = Work {
     template: job.template,
     title: job.title,
@@ -91,7 +91,7 @@ pub fn redo(edit tx: Tx, inspector: Inspector, visit: Visit, job: Job) -> Job {
     redo_of: job.id.value,
   }
 
-  unfinished else plan(edit tx, inspector.assigner(), visit, work)
+  existing else plan(edit tx, inspector.assigner(), visit, work)
 }
 
 // What a new job copies from a template, or from the job that it redoes.

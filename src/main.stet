@@ -89,7 +89,7 @@ claim before planning.leave_steps(_, _, ids) inside db.change {
 // Each of these jobs was found in a visit after that was locked. None is finished, canceled or a
 // redo job.
 spec fn are_called_off(ids: [Int]) -> Bool {
-  any call_off.unfinished_jobs returned found {
+  any call_off.outstanding_jobs returned found {
     every id in ids {
       any job in found {
         job.id == id and job.status is :planned | :deferred and job.redo_of is none
@@ -98,7 +98,7 @@ spec fn are_called_off(ids: [Int]) -> Bool {
   }
 }
 
-claim before call_off.unfinished_jobs(_, visit) inside db.change { visits.lock returned visit }
+claim before call_off.outstanding_jobs(_, visit) inside db.change { visits.lock returned visit }
 
 // The visit was locked, or one of its sets was.
 spec fn is_locked(visit: visits.Visit) -> Bool {
@@ -132,7 +132,7 @@ claim before signing.save_set(_, signer, was, now) inside db.change {
   }
 }
 
-// No panel is closed over an unfinished job, and nobody passes or rejects their own work.
+// No panel is closed over a planned job, and nobody passes or rejects their own work.
 claim before signing.save_set(_, signer, was, now) inside db.change {
   any step_sets.lock(_, id) returned set {
     set == was and any signing.jobs_behind(_, set_id, _) returned behind {

@@ -40,11 +40,11 @@ fn show_panel(
   }
 
   // A rework set may have jobs before it's opened, but they aren't keeping it open.
-  unfinished = jobs.relying_on([set.id]).where("status = 'planned' and {set.is_open()}")
+  planned = jobs.relying_on([set.id]).where("status = 'planned' and {set.is_open()}")
   PanelView {
     is_open: set.is_open(),
     step_set: step_sets.view(set),
-    kept_open_by: tx.page<Job>(unfinished, "id", paging.page()),
+    kept_open_by: tx.page<Job>(planned, "id", paging.page()),
   }
 }
 

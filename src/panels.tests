@@ -7,7 +7,7 @@ with scenarios, Keys, KeyChecks = server_keys()
 
 const panel_a: Str = "/aircraft/G-ABCD/panels/A"
 
-test "a panel is kept open by the unfinished jobs of the visit that opened it" {
+test "a panel is kept open by the planned jobs of the visit that opened it" {
   with_hangar(hangar => {
     mo = hangar.mo
     behind = List.filled_by(4, _ => hangar.add_job(["A"]))

@@ -35,10 +35,10 @@ test "a rejection only lists up to 100 jobs that were finished behind its set" {
     passed = hangar.do_job(["A"])
     _ = sign(ida, 1, "inspection")
     (job, other_panel) = (hangar.do_job(["A"]), hangar.do_job(["B"]))
-    (unfinished, other_visit) = (hangar.add_job(["A"]), hangar.next_visit().add_job(["A"]))
+    (planned, other_visit) = (hangar.add_job(["A"]), hangar.next_visit().add_job(["A"]))
 
     before = scene.stored_values()
-    for other in [passed, other_panel, unfinished, other_visit, 99, 0, -1, Int.max_value()] {
+    for other in [passed, other_panel, planned, other_visit, 99, 0, -1, Int.max_value()] {
       expect refusal(reject(ida, 2, [other])) == "not_behind"
       expect refusal(reject(ida, 2, [job, other])) == "not_behind"
     }

@@ -122,7 +122,8 @@ pub fn are_all_open(panels: [Text], sets: [StepSet]) -> Bool {
 pub data Facts {
   // The visit in which another set holds this panel of the aircraft.
   panel_held_by: Int?,
-  unfinished_jobs: Int,
+  // How many planned jobs are behind the set.
+  planned_jobs: Int,
   // Everyone who has signed a job behind the set, or behind a rejected set that led to it.
   job_signers: List<Int>,
   // The rejected sets that led to this one.
@@ -144,15 +145,15 @@ pub fn facts_from(
 ) -> Facts {
   claim (result.panel_held_by is none) == (under_way is none or under_way?.id == set.id)
   claim result.earlier == earlier
-  claim result.unfinished_jobs >= 0
-  claim (result.unfinished_jobs == 0) == every group in behind { group.status != :planned }
+  claim result.planned_jobs >= 0
+  claim (result.planned_jobs == 0) == every group in behind { group.status != :planned }
   claim every person: Int {
     result.job_signers.has(person) == any group in behind { group.finished_by == person }
   }
 
   Facts {
     panel_held_by: if under_way?.id == set.id { none } else { under_way?.visit_id },
-    unfinished_jobs: behind.sum(group => if group.status == :planned { group.count } else { 0 }),
+    planned_jobs: behind.sum(group => if group.status == :planned { group.count } else { 0 }),
     job_signers: behind.filter_map(group => group.finished_by),
     earlier,
   }
@@ -174,7 +175,7 @@ spec fn is_in_order(set: StepSet) -> Bool {
 spec fn is_allowed(set: StepSet, sign_off: SignOff, signer: Int, facts: Facts) -> Bool {
   match sign_off {
     :opening => set.opened_by is none and facts.panel_held_by is none
-    :closing => set.opened_by is not none and set.closed_by is none and facts.unfinished_jobs == 0
+    :closing => set.opened_by is not none and set.closed_by is none and facts.planned_jobs == 0
     :inspection | :rejection(_) => set.closed_by is not none
       and set.inspected_by is none
       and set.opened_by != signer
@@ -230,8 +231,8 @@ pub fn sign(set: StepSet, sign_off: SignOff, signature: Signature, facts: Facts)
   // A rejection never becomes a pass, or the other way around.
   claim if succeeds and set.inspected_by is not none { result.reason == set.reason }
 
-  // A panel is never closed over unfinished work.
-  claim if succeeds and facts.unfinished_jobs > 0 { result.closed_by == set.closed_by }
+  // A panel is never closed over a planned job.
+  claim if succeeds and facts.planned_jobs > 0 { result.closed_by == set.closed_by }
 
   // Nobody passes or rejects their own work, including work from before a rejection.
   claim if succeeds and set.inspected_by is none and result.inspected_by is some(inspector) {
@@ -256,7 +257,7 @@ pub fn sign(set: StepSet, sign_off: SignOff, signature: Signature, facts: Facts)
       StepSet { ..set, opened_by: by, opened_at: at }
     }
     :closing => {
-      if facts.unfinished_jobs != 0 { fail Refusal.jobs_unfinished(facts.unfinished_jobs) }
+      if facts.planned_jobs != 0 { fail Refusal.jobs_unfinished(facts.planned_jobs) }
       StepSet { ..set, closed_by: by, closed_at: at }
     }
     :inspection => {

@@ -5,7 +5,7 @@ const ida = 3
 fn by(signer: Int) -> Signature { Signature { by: signer, at: Moment.epoch() } }
 
 fn clear() -> Facts {
-  Facts { panel_held_by: none, unfinished_jobs: 0, job_signers: [], earlier: [] }
+  Facts { panel_held_by: none, planned_jobs: 0, job_signers: [], earlier: [] }
 }
 
 fn planned() -> StepSet {
@@ -47,7 +47,7 @@ test "the facts count the planned jobs, and list everyone who signed one" {
   expect facts_from(planned(), none, [], []) == clear()
   expect facts_from(planned(), planned(), [], []) == clear()
   expect facts_from(StepSet { ..planned(), id: 2 }, opened(), [closed()], behind)
-    == Facts { panel_held_by: 1, unfinished_jobs: 2, job_signers: [mo, ida], earlier: [closed()] }
+    == Facts { panel_held_by: 1, planned_jobs: 2, job_signers: [mo, ida], earlier: [closed()] }
 }
 
 test "steps are signed once each, in order" {
@@ -63,7 +63,7 @@ test "each step is refused for its own reason" {
   )
   expect sign(opened(), :closing, by(mo), Facts {
     ..clear(),
-    unfinished_jobs: 2,
+    planned_jobs: 2,
   }) fails :jobs_unfinished(2)
 
   expect sign(closed(), :inspection, by(each(mo, meg, ida)), Facts {
