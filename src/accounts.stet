@@ -48,14 +48,9 @@ fn change_role(admin: Staff<Login>, edit tx: Tx, id: Int, new: NewRole) -> Accou
   )
 }
 
-// Whoever sends {"expires": "1h"} doesn't mean to issue a token that lasts for good.
-fn check_says_nothing(body: http.Body) {
-  bodies.check_says_nothing(body, "A token request's body has to be empty or \{}.")
-}
-
 // The account's last token stops working.
 fn replace_token(admin: Staff<Login>, edit tx: Tx, id: Int, body: http.Body) -> http.Response {
-  check_says_nothing(body)
+  bodies.check_says_nothing(body, :token)
   account = access.lock_account(edit tx, admin, id)
   token = auth.new_token()
   tx.must_change("update {account} set token_hash = {token.hash}")
@@ -63,7 +58,7 @@ fn replace_token(admin: Staff<Login>, edit tx: Tx, id: Int, body: http.Body) -> 
 }
 
 fn revoke_token(admin: Staff<Login>, edit tx: Tx, id: Int, body: http.Body) {
-  check_says_nothing(body)
+  bodies.check_says_nothing(body, :token)
   account = access.lock_account(edit tx, admin, id)
   tx.must_change("update {account} set token_hash = null")
 }

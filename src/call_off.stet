@@ -33,9 +33,7 @@ fn call_off_visit(planner: Planner, edit tx: Tx, id: Int, body: http.Body) -> Ca
     }
   }
 
-  // Whoever sends {"jobs": [1]} doesn't mean to lose the whole visit.
-  bodies.check_says_nothing(body, "A call-off's body has to be empty or \{}.")
-
+  bodies.check_says_nothing(body, :call_off)
   visit = visits.lock(edit tx, id)
   job_ids = to_cancel(outstanding_jobs(edit tx, visit))
   planning.leave_steps(edit tx, planner, job_ids)

@@ -141,26 +141,18 @@ pub fn Job.status_after(self, action: Action) -> Status {
   }
 }
 
-// Whoever resumes a job with {"visit_id": 41} doesn't mean to plan it in its old visit.
-fn check_says_nothing(body: http.Body) {
-  bodies.check_says_nothing(
-    body,
-    "A defer's, a resume's or a cancel's body has to be empty or \{}.",
-  )
-}
-
 fn defer_job(planner: Planner, edit tx: Tx, id: Int, body: http.Body) -> Job {
-  check_says_nothing(body)
+  bodies.check_says_nothing(body, :replan)
   replan(edit tx, planner, id, :defer)
 }
 
 fn resume_job(planner: Planner, edit tx: Tx, id: Int, body: http.Body) -> Job {
-  check_says_nothing(body)
+  bodies.check_says_nothing(body, :replan)
   replan(edit tx, planner, id, :resume)
 }
 
 fn cancel_job(planner: Planner, edit tx: Tx, id: Int, body: http.Body) -> Job {
-  check_says_nothing(body)
+  bodies.check_says_nothing(body, :replan)
   replan(edit tx, planner, id, :cancel)
 }
 

@@ -17,23 +17,18 @@ pub fn add_routes(edit router: http.Router<Login>) {
   router.change("POST /step-sets/:id/inspection", sign_inspection)
 }
 
-// Whoever sends {"result": "failed"} doesn't mean to sign the work as good.
-fn check_says_nothing(body: http.Body) {
-  bodies.check_says_nothing(body, "A signature's body has to be empty or \{}.")
-}
-
 fn sign_opening(signer: Signer, edit tx: Tx, id: Int, body: http.Body) -> SetView {
-  check_says_nothing(body)
+  bodies.check_says_nothing(body, :signature)
   step_sets.view(sign_step(edit tx, signer, id, :opening))
 }
 
 fn sign_closing(signer: Signer, edit tx: Tx, id: Int, body: http.Body) -> SetView {
-  check_says_nothing(body)
+  bodies.check_says_nothing(body, :signature)
   step_sets.view(sign_step(edit tx, signer, id, :closing))
 }
 
 fn sign_inspection(inspector: Inspector, edit tx: Tx, id: Int, body: http.Body) -> SetView {
-  check_says_nothing(body)
+  bodies.check_says_nothing(body, :signature)
   step_sets.view(sign_step(edit tx, inspector.signer, id, :inspection))
 }
 
@@ -81,7 +76,7 @@ fn explain(refusal: Refusal) -> error.Error {
 }
 
 fn finish_job(signer: Signer, edit tx: Tx, id: Int, body: http.Body) -> Job {
-  check_says_nothing(body)
+  bodies.check_says_nothing(body, :signature)
   job = jobs.lock(edit tx, id)
   sets = step_sets.of_job(edit tx, id)
   finished = sign_job(job, sets, Signature { by: signer.id, at: Clock.now() })
