@@ -9,6 +9,9 @@ limits src/main.stet
   only src/access may use server/tables
   nobody may use db.unchecked
 
+  // A read takes a caller from src/queries, which refuses the parameters that it has no use for.
+  nobody may use http.SignedIn.admit
+
   // Steps are added and removed in one place, and signed in one other.
   only src/planning may use src/access.step_sets_for, src/access.needs_for
   only src/planning may use src/access.step_sets_to_add, src/access.needs_to_add

@@ -4,12 +4,13 @@ import json { Json }
 import sql { Row }
 import server/auth
 import server/db { Page, Tx }
-import server/http { Created, SignedIn, Staff }
+import server/http { Created, Staff }
 import server/owned
 import server/row_ids { Id }
 import server/verbs { Verbs }
 import ./access { Accounts, Login, Role }
 import ./bodies
+import ./queries { NoFilter, PageReader }
 
 pub fn add_routes(edit router: http.Router<Login>) {
   router.change("POST /accounts", add_account)
@@ -34,7 +35,7 @@ fn add_account(admin: Staff<Login>, edit tx: Tx, new: NewAccount) -> Created<Acc
   Created(added else fail error.conflict("Another account has that name.", code: "name_taken"))
 }
 
-fn list_accounts(_: SignedIn<Login>, paging: owned.Wanted<100>) -> Page<Account> {
+fn list_accounts(_: PageReader<NoFilter>, paging: owned.Wanted<100>) -> Page<Account> {
   db.page<Account>(access.accounts(), "id", paging.page())
 }
 

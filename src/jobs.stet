@@ -3,7 +3,7 @@ import error
 import json { Json }
 import sql { Row }
 import server/db { Page, Tx }
-import server/http { Created, SignedIn }
+import server/http { Created }
 import server/owned
 import server/row
 import server/row_ids { Id }
@@ -13,6 +13,7 @@ import ./bodies
 import ./job_status { Action, Status }
 import ./names { Code }
 import ./planning
+import ./queries { PageReader, Reader }
 import ./templates
 import ./visits { Visit }
 
@@ -112,12 +113,12 @@ fn insert(edit tx: Tx, by: Assigner, visit: Visit, work: Work) -> Job {
     """))
 }
 
-fn show_job(_: SignedIn<Login>, edit tx: Tx, id: Int) -> Job { find(edit tx, id) }
+fn show_job(_: Reader, edit tx: Tx, id: Int) -> Job { find(edit tx, id) }
 
 data Filter is http.Query { status: Status? = none, panel: Code? = none }
 
 fn list_jobs(
-  _: SignedIn<Login>,
+  _: PageReader<Filter>,
   edit tx: Tx,
   visit_id: Int,
   filter: Filter,

@@ -325,7 +325,7 @@ pub fn main() {
         request => access.sign_in(request, admin_token),
         error_response,
         add_routes,
-        order: queries.RefuseUnknown {},
+        order: queries.RefuseOnWrites {},
       )
     }
   })

@@ -3,12 +3,13 @@
 import error
 import json { Json }
 import server/db { Page, Tx }
-import server/http { SignedIn }
+import server/http
 import server/owned
 import server/verbs { Verbs }
 import ./access { Login }
 import ./jobs { Job }
 import ./names { Code }
+import ./queries { NoFilter, PageReader }
 import ./step_sets { SetView }
 import ./visits
 
@@ -20,7 +21,7 @@ data PanelView { is_open: Bool, step_set: SetView?, kept_open_by: Page<Job> }
 PanelView is Json { writes_null = true }
 
 fn show_panel(
-  _: SignedIn<Login>,
+  _: PageReader<NoFilter>,
   edit tx: Tx,
   aircraft: Code,
   panel: Code,

@@ -1,14 +1,54 @@
 // The library ignores a query parameter that no handler reads, but whoever sends ?result=failed
-// doesn't mean to pass a panel. So every request's query is checked here, before its route runs.
+// doesn't mean to pass a panel. So every request's query is checked here, once its caller is known
+// and before any of its inputs is read.
 import error
+import format
 import url
-import server/http
+import server/http { SignedIn }
+import server/verbs { NoDatabase }
 import ./access { Login }
 
-pub data RefuseUnknown {}
+// ## Reads
+//
+// A read's caller is anyone who's signed in, and its type says which parameters the route takes.
 
-// It's the library's usual order, with the query checked once the caller is known.
-pub RefuseUnknown is http.Order<Login> {
+// The caller of a read that takes none.
+pub check Reader {}
+
+pub Reader is verbs.Caller<Login> {
+  checks = []
+  never_refuses = true
+  fn enter(_by: SignedIn<Login>, request: http.Request) { check_has_only(request, []) }
+  fn admit(take _by: SignedIn<Login>, _given: (), edit _tx: NoDatabase) -> Reader { Reader {} }
+}
+
+// The caller of a read that has pages. It takes `after`, `limit` and the fields of its filter.
+pub check PageReader<Filter> {}
+
+pub data NoFilter is http.Query {}
+
+pub PageReader<Filter: http.Query> is verbs.Caller<Login> {
+  checks = []
+  never_refuses = true
+
+  fn enter(_by: SignedIn<Login>, request: http.Request) {
+    check_has_only(request, page_parameters<Filter>)
+  }
+
+  fn admit(take _by: SignedIn<Login>, _given: (), edit _tx: NoDatabase) -> PageReader<Filter> {
+    PageReader<Filter> {}
+  }
+}
+
+const page_parameters<Filter: http.Query>: List<Str> =
+  format.names_of<Filter, http.InQuery>() + ["after", "limit"]
+
+// ## Writes
+
+// The library's usual order, except that a write with any query parameter is refused.
+pub data RefuseOnWrites {}
+
+pub RefuseOnWrites is http.Order<Login> {
   fn answer(
     self,
     edit arrived: http.Arrived<Login>,
@@ -17,26 +57,13 @@ pub RefuseUnknown is http.Order<Login> {
     arrived.require_path()
     route = arrived.require_route()
     arrived.require_caller()
-    allowed: List<Text> = if route.writes { [] } else { read_by(arrived.pattern(route)) }
-    check_has_only(arrived.request(), allowed)
+    if route.writes { check_has_only(arrived.request(), []) }
     arrived.run(steps, route)
   }
 }
 
-// The fields of each read's `Filter`, and its paging.
-table read_by(pattern: Str) -> List<Text> {
-  "/accounts"                         => ["after", "limit"]
-  "/templates"                        => ["after", "limit"]
-  "/visits"                           => ["after", "limit", "aircraft"]
-  "/visits/:visit_id/jobs"            => ["after", "limit", "panel", "status"]
-  "/visits/:visit_id/step-sets"       => ["after", "limit", "panel", "next_step"]
-  "/aircraft/:aircraft/panels/:panel" => ["after", "limit"]
-  "/aircraft/:aircraft/rejections"    => ["after", "limit", "status"]
-  else                                => []
-}
-
 // Fails with 400, naming the first parameter that isn't allowed.
-fn check_has_only(request: http.Request, allowed: [Text]) {
+fn check_has_only(request: http.Request, allowed: [Str]) {
   query = request.target().cut('?').1 else return
   if url.parse_query(query).first_where(param => not allowed.has(param.name)) is some(unknown) {
     fail error.with_field(

@@ -4,13 +4,14 @@ import error
 import json { Json }
 import sql { Row }
 import server/db { Page, Tx }
-import server/http { SignedIn }
+import server/http
 import server/owned
 import server/verbs { Verbs }
 import ./access { Inspector, Login }
 import ./jobs { Job }
 import ./names { Code }
 import ./planning
+import ./queries { PageReader }
 import ./signing
 import ./step_sets { SetView }
 import ./steps { StepSet }
@@ -91,7 +92,7 @@ data Numbered is Row { number: Int, rejection: Rejection }
 data Filter is http.Query { status: Status? = none }
 
 fn list_rejections(
-  _: SignedIn<Login>,
+  _: PageReader<Filter>,
   edit tx: Tx,
   aircraft: Code,
   filter: Filter,

@@ -3,12 +3,13 @@ import error
 import json { Json }
 import sql
 import server/db { Page, Tx }
-import server/http { SignedIn }
+import server/http
 import server/owned
 import server/row_ids { Id }
 import server/verbs { Verbs }
 import ./access { Login, StepSets }
 import ./names { Code }
+import ./queries { PageReader }
 import ./steps { Step, StepSet, Verdict }
 import ./visits
 
@@ -112,7 +113,7 @@ fn waits_for(step: Step) -> sql.Where<StepSets> {
 data Filter is http.Query { panel: Code? = none, next_step: Step? = none }
 
 fn list_sets(
-  _: SignedIn<Login>,
+  _: PageReader<Filter>,
   edit tx: Tx,
   visit_id: Int,
   filter: Filter,

@@ -4,13 +4,14 @@ import error
 import json { Json }
 import sql { Row }
 import server/db { Page, Tx }
-import server/http { SignedIn }
+import server/http
 import server/owned
 import server/row
 import server/row_ids { Id }
 import server/verbs { Verbs }
 import ./access { Login, Planner, Templates }
 import ./names { Code, Title }
+import ./queries { NoFilter, PageReader, Reader }
 
 pub fn add_routes(edit router: http.Router<Login>) {
   router.change("PUT /templates/:code", put_template)
@@ -40,8 +41,8 @@ fn put_template(planner: Planner, edit tx: Tx, code: Code, revision: Revision) -
     """))
 }
 
-fn list_templates(_: SignedIn<Login>, paging: owned.Wanted<100>) -> Page<Template> {
+fn list_templates(_: PageReader<NoFilter>, paging: owned.Wanted<100>) -> Page<Template> {
   db.page<Template>(access.templates(), "code", paging.page())
 }
 
-fn show_template(_: SignedIn<Login>, edit tx: Tx, code: Code) -> Template { find(edit tx, code) }
+fn show_template(_: Reader, edit tx: Tx, code: Code) -> Template { find(edit tx, code) }

@@ -4,13 +4,14 @@ import format
 import json { Json }
 import sql { Row }
 import server/db { Page, Tx }
-import server/http { Created, SignedIn }
+import server/http { Created }
 import server/owned
 import server/row
 import server/row_ids { Id }
 import server/verbs { Verbs }
 import ./access { Login, Planner, Visits }
 import ./names { Code, Title }
+import ./queries { PageReader, Reader }
 
 pub fn add_routes(edit router: http.Router<Login>) {
   router.change("POST /visits", add_visit)
@@ -83,7 +84,7 @@ fn check_spelling(edit tx: Tx, aircraft: Code) {
 
 data Filter is http.Query { aircraft: Code? = none }
 
-fn list_visits(_: SignedIn<Login>, filter: Filter, paging: owned.Wanted<100>) -> Page<Visit> {
+fn list_visits(_: PageReader<Filter>, filter: Filter, paging: owned.Wanted<100>) -> Page<Visit> {
   var rows = access.visits()
   if filter.aircraft is some(aircraft) { rows = rows.where("aircraft = {aircraft}") }
   db.page<Visit>(rows, "id", paging.page())
@@ -92,9 +93,7 @@ fn list_visits(_: SignedIn<Login>, filter: Filter, paging: owned.Wanted<100>) ->
 pub data WorkLeft is Json, Row { jobs: Int, openings: Int, closings: Int, inspections: Int }
 pub data Progress is Json { visit: format.Flat<Visit>, work_left: WorkLeft }
 
-fn show_visit(_: SignedIn<Login>, edit tx: Tx, id: Int) -> Progress {
-  progress(edit tx, find(edit tx, id))
-}
+fn show_visit(_: Reader, edit tx: Tx, id: Int) -> Progress { progress(edit tx, find(edit tx, id)) }
 
 // A deferred redo job has no steps, but is still counted, since its repair has yet to be redone.
 pub fn progress(edit tx: Tx, visit: Visit) -> Progress {
