@@ -174,6 +174,15 @@ pub fn lock_aircraft(edit tx: Tx, registration: Str) {
     """))
 }
 
+// Waits for the other new visits of this aircraft, with any hyphens, and holds off any more until
+// the commit. So two spellings can't both come first. A new aircraft has no row to lock yet.
+pub fn lock_spellings(edit tx: Tx, unhyphenated: Str) {
+  _ = tx.one<Int>("""
+    select 1 from pg_advisory_xact_lock(
+      hashtextextended(current_schema() || ' aircraft ' || {unhyphenated}, 0))
+    """)
+}
+
 pub type Visits {}
 
 Visits is tables.Shared {

@@ -287,13 +287,19 @@ fn add_routes(edit router: http.Router<Login>) {
   router.health("/healthz", () => true)
 }
 
-// An error's own message is logged, so one that quotes stored text has that in a separate sentence.
+// Only `aircraft_spelling`, from `visits.check_spelling`, has a sentence for the caller besides its
+// message for the log. `http.json_errors` would send the message, which lacks the known spelling.
 fn error_response(request: http.Request, failure: error.Error) -> http.Response {
   (sentence, values) = failure.sentence() else return http.json_errors(request, failure)
-  var message = sentence
-  for (name, value) in values { message = message.replace("\{{name}}", value) }
-  body = json.object().put("error", message).put("code", failure.client_code())
+  body = json.object().put("error", fill_in(sentence, values)).put("code", failure.client_code())
   http.json(failure.status, body.finish())
+}
+
+// Puts each value in place of its name in braces, which the library only does on a web page.
+fn fill_in(sentence: Str, values: [(Text, Text)]) -> Text {
+  var filled: Text = sentence
+  for (name, value) in values { filled = filled.replace("\{{name}}", value) }
+  filled
 }
 
 // HOSTS lists the names that the server answers to, and DATABASE_URL names the database.

@@ -40,8 +40,10 @@ fn show_panel(
     }
   }
 
-  // A rework set may have jobs before it's opened, but they aren't keeping it open.
-  planned = jobs.relying_on([set.id]).where("status = 'planned' and {set.is_open()}")
+  // A rework set may have jobs before it's opened, but they aren't keeping it open. Its empty page
+  // is still asked for, since that's what refuses a bad `after`.
+  open_sets: List<Int> = if set.is_open() { [set.id] } else { [] }
+  planned = jobs.relying_on(open_sets).where("status = 'planned'")
   PanelView {
     is_open: set.is_open(),
     step_set: step_sets.view(set),

@@ -107,6 +107,10 @@ fn list_rejections(
 
 // The visit holds a rejected panel, so the next pass is in that visit too. Its sets for one panel
 // are signed in the order of their ids, since only the latest can be unclosed.
+//
+// A rejected set always has its reason and its signature, but other sets don't, so those columns
+// can be null. The SQL check only lets `Rejection` read them as required if this same query says
+// `is not null`.
 fn of_aircraft(aircraft: Code) -> sql.Rows<Numbered> {
   """
     select number, step_set_id, visit_id, panel, reason, redo_jobs,

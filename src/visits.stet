@@ -45,7 +45,10 @@ pub fn check_aircraft(edit tx: Tx, aircraft: Code) {
 }
 
 fn add_visit(planner: Planner, edit tx: Tx, new: NewVisit) -> Created<Visit> {
-  check_spelling(edit tx, new.aircraft)
+  unhyphenated = new.aircraft.replace("-", "")
+  access.lock_spellings(edit tx, unhyphenated)
+  check_spelling(new.aircraft, known_spellings(edit tx, unhyphenated))
+
   tx.execute("""
     insert into {access.aircraft_for(planner)} (registration) values ({new.aircraft})
     on conflict (registration) do nothing
@@ -56,30 +59,33 @@ fn add_visit(planner: Planner, edit tx: Tx, new: NewVisit) -> Created<Visit> {
     """)))
 }
 
-// Fails with 409 if the aircraft is known with other hyphens. Its other new visits then wait for
-// the commit, so two spellings can't both come first.
-fn check_spelling(edit tx: Tx, aircraft: Code) {
-  unhyphenated = aircraft.replace("-", "")
-  _ = tx.one<Int>("""
-    select 1 from pg_advisory_xact_lock(
-      hashtextextended(current_schema() || ' aircraft ' || {unhyphenated}, 0))
-    """)
+data Spelling is Row { registration: Text, has_visits: Bool }
 
-  // An older database may have several spellings, and each that has visits stands.
-  known = tx.one<Text>("""
-    select registration from {access.aircraft()} where replace(registration, '-', '') = {unhyphenated}
-    order by exists (select from {access.visits()} where visit.aircraft = aircraft.registration) desc,
-      registration = {aircraft} desc, registration
-    limit 1
+// There's one at most, except in a database from before second spellings were refused.
+fn known_spellings(edit tx: Tx, unhyphenated: Str) -> List<Spelling> {
+  tx.all<Spelling>("""
+    select registration,
+      exists (select from {access.visits()} where visit.aircraft = aircraft.registration) as has_visits
+    from {access.aircraft()} where replace(registration, '-', '') = {unhyphenated}
+    order by registration
     """)
-    else return
-  if known != aircraft {
-    fail error.with_sentence(
-      error.conflict("That aircraft is known by another spelling.", code: "aircraft_spelling"),
-      `That aircraft is known as {known}.`,
-      [("known", known)],
-    )
-  }
+}
+
+// Fails with 409 unless the aircraft is new, or is spelled in a way that stands. Those that have
+// visits stand. If none has, as after an import, they all do.
+fn check_spelling(aircraft: Str, known: [Spelling]) {
+  any_has_visits = known.any(spelling => spelling.has_visits)
+  standing = known.filter(spelling => spelling.has_visits or not any_has_visits)
+  if standing.any(spelling => spelling.registration == aircraft) { return }
+  first = standing.first() else return
+
+  // An error's own message is logged, so it can't quote stored text. `main.error_response` sends
+  // the caller this sentence in its place.
+  fail error.with_sentence(
+    error.conflict("That aircraft is known by another spelling.", code: "aircraft_spelling"),
+    `That aircraft is known as {known}.`,
+    [("known", first.registration)],
+  )
 }
 
 data Filter is http.Query { aircraft: Code? = none }

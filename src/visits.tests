@@ -88,6 +88,29 @@ test "whatever spellings arrive, the first of each aircraft stands" {
   })
 }
 
+test "a spelling that has no visits only stands if no other has any" {
+  (used, unused) = (
+    Spelling { registration: "GA-BCD", has_visits: true },
+    ["G-ABCD", "GABCD"].map(registration => Spelling { registration, has_visits: false }),
+  )
+
+  check_spelling("GABCD", [])
+  check_spelling("GABCD", unused)
+  check_spelling("GA-BCD", unused + [used])
+  expect suggestion("GAB-CD", unused) == "G-ABCD"
+  expect suggestion("GABCD", unused + [used]) == "GA-BCD"
+}
+
+// The spelling that a refusal gives.
+fn suggestion(aircraft: Str, known: [Spelling]) -> Text? {
+  check_spelling(aircraft, known) catch e {
+    (_, values) = try e.sentence()
+    return values[0].1
+  }
+
+  none
+}
+
 // Only an import could leave an aircraft with no visits.
 const spellings_from_before: Sql = """
   insert into aircraft values ('G-ABCD'), ('GABCD'), ('GABC-D'), ('D-EFGH');
