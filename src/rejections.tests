@@ -1,7 +1,6 @@
 import json
 import keys { KeyChecks }
 import sql
-import server/db { Schema }
 import server/scenarios
 import server/test_db
 import ./database
@@ -166,7 +165,7 @@ const sets_from_before: Sql = """
   """
 
 test "an inspection from before there were rejections is a pass" {
-  test_db.run(main.main, database.Migrations.steps[..33], inserts: [sets_from_before], () => {
+  test_db.run(main.main, database.before_rejections, inserts: [sets_from_before], () => {
     ida = scene.add_person("ida", :inspector)
     sets = json.parse(ida.get("/visits/1/step-sets").body)
     expect sets.at("items").items().map(set => set.at("result").opt_text()) == ["passed", none]

@@ -1,7 +1,6 @@
 import keys { KeyChecks }
 import random
 import sql
-import server/db { Schema }
 import server/scenarios
 import server/test_db
 import ./database
@@ -118,7 +117,7 @@ const spellings_from_before: Sql = """
   """
 
 test "two spellings that were saved before they were refused stay separate aircraft" {
-  test_db.run(main.main, database.Migrations.steps[..49], inserts: [spellings_from_before], () => {
+  test_db.run(main.main, database.before_spellings, inserts: [spellings_from_before], () => {
     (pat, mo) = (add_person("pat", :planner), add_person("mo", :mechanic))
     expect pat.get("/visits").int_at("items.size") == 3
     for aircraft in ["GA-BCD", "GABC-D", "DEFGH"] {
