@@ -80,7 +80,8 @@ const set_with_no_job: Sql = """
   insert into account (name, role) values ('imported', 'mechanic');
   insert into aircraft values ('G-ABCD');
   insert into visit (aircraft, title) values ('G-ABCD', 'Imported');
-  insert into step_set values (default, 1, 'G-ABCD', 'IMPORTED', 1, now(), 1, now())
+  insert into step_set (visit_id, aircraft, panel, opened_by, opened_at, closed_by, closed_at)
+  values (1, 'G-ABCD', 'IMPORTED', 1, now(), 1, now())
   """
 
 test "any job or set makes its panel known, but only as it's spelled and to its own aircraft" {

@@ -159,9 +159,11 @@ const sets_from_before: Sql = """
   insert into account (name, role) values ('mo', 'mechanic'), ('ivy', 'inspector');
   insert into aircraft values ('G-ABCD');
   insert into visit (aircraft, title) values ('G-ABCD', 'C check');
-  insert into step_set values
-    (default, 1, 'G-ABCD', 'A', 1, now(), 1, now(), 2, now()),
-    (default, 1, 'G-ABCD', 'A', 1, now(), 1, now(), null, null)
+  insert into step_set (
+    visit_id, aircraft, panel, opened_by, opened_at, closed_by, closed_at, inspected_by, inspected_at)
+  values
+    (1, 'G-ABCD', 'A', 1, now(), 1, now(), 2, now()),
+    (1, 'G-ABCD', 'A', 1, now(), 1, now(), null, null)
   """
 
 test "an inspection from before there were rejections is a pass" {

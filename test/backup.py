@@ -48,6 +48,7 @@ with serving():
     call(planner, "POST", "/visits", {"aircraft": "GABCD", "title": "Next check"})
 
 assert "aircraft_has_one_spelling" in refusal("insert into aircraft values ('GA-BCD')")
-assert "set_is_added_uninspected" in refusal(
-    "insert into step_set values (default, 1, 'G-ABCD', '192AR', 2, now(), 2, now(), 3, now())"
-)
+assert "set_is_added_uninspected" in refusal("""
+    insert into step_set (
+      visit_id, aircraft, panel, opened_by, opened_at, closed_by, closed_at, inspected_by, inspected_at)
+    values (1, 'G-ABCD', '192AR', 2, now(), 2, now(), 3, now())""")
