@@ -4,7 +4,7 @@
 There are none.
 
 ## Rules that must always hold
-The first four are SPEC.md's promises. A job is *outstanding* while it's planned or deferred.
+The first four are SPEC.md's promises, and src/main.stet lists its claims by these numbers. A job is *outstanding* while it's planned or deferred.
 
 1. A panel that has been opened always has a closing task, even if every job behind it is canceled.
 2. A panel can't be signed closed while a job needing it is unfinished, which means planned in the visit that opened it.
