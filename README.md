@@ -1,42 +1,57 @@
 # Shared hangar access tasks
 
-An HTTP service, on Postgres, that merges the panel openings shared by maintenance jobs. Planners copy job templates into a visit, and the visit gets one *set* of steps for each panel: its opening, its closing and its inspection. As jobs are added, deferred, moved or canceled, needless sets are removed and fresh openings are added. Mechanics and inspectors sign the steps, and can ask which jobs are keeping a panel open. An inspector can reject a panel, which then has rework until it passes.
+This is an HTTP service that plans work in an aircraft hangar, and keeps its data in Postgres. Many maintenance jobs need the same access panel taken off. The service has that panel opened once for all of them, and keeps track of it until it has been closed and inspected.
 
-NOTES.md has the rules, and the questions that the owner has settled.
+Planners copy job templates into a *visit*, which is one stay of an aircraft in the hangar. The visit gets one *set* of steps for each panel: its opening, its closing and its inspection. As jobs are added, deferred, moved or canceled, needless sets are removed and fresh openings are added. Mechanics and inspectors sign the steps, and can ask which jobs are keeping a panel open. An inspector can reject a panel, which then has rework until it passes.
 
-## Running it
-It needs Postgres 14 or later. Build it with `stet release`, and then:
+## From a plan to a passed panel
+You need Stet, Postgres 14 or later, bash, openssl and curl 7.82 or later. In the project's folder, build the service and start it on a new development database. It serves http://127.0.0.1:8080.
 
+    stet release
     export ADMIN_TOKEN=$(openssl rand -hex 16)
-    kit/bin/with-database out/main &
+    DATA=$(mktemp -d) kit/bin/with-database out/main &
+    curl -s --retry 60 --retry-delay 1 --retry-connrefused 127.0.0.1:8080/healthz
 
-That serves http://127.0.0.1:8080 on a development database. In production, set `DATABASE_URL` and run `out/main` by itself, with `HOST`, `PORT` and `HOSTS` (the names that it answers to) as you need. It creates its own tables, and several copies can share a database. Each has 16 connections to it, unless you set `SQL_POOL`.
-
-When you upgrade from a build that has no rejections, stop all of its copies first, since it would take a rejected set for a passed one. It won't start again on the upgraded database.
-
-Back it up with `pg_dump`, and restore the whole dump into an empty database. That adds the rules after the rows, some of which they'd refuse as new ones. It also brings back the tokens and roles of that time, so repeat any later changes to those.
-
-Once it's up, this plans two jobs behind one panel, opens it, and asks what's keeping it open:
+The admin adds a planner, a mechanic and an inspector, and gives each a token.
 
     call() { curl -s -X "$2" "127.0.0.1:8080$3" -H "Authorization: Bearer $1" ${4:+--json "$4"}; echo; }
     call $ADMIN_TOKEN POST /accounts '{"name": "Pat", "role": "planner"}'
     call $ADMIN_TOKEN POST /accounts '{"name": "Mo", "role": "mechanic"}'
+    call $ADMIN_TOKEN POST /accounts '{"name": "Ida", "role": "inspector"}'
     pat=$(call $ADMIN_TOKEN POST /accounts/1/token | cut -d'"' -f4)
     mo=$(call $ADMIN_TOKEN POST /accounts/2/token | cut -d'"' -f4)
+    ida=$(call $ADMIN_TOKEN POST /accounts/3/token | cut -d'"' -f4)
+
+Pat plans two jobs. Both need panel 191AL, so they share set 1. The pump also needs 192AR, which gets set 2.
 
     call $pat PUT /templates/PUMP '{"title": "Replace the pump", "panels": ["191AL", "192AR"]}'
     call $pat PUT /templates/DUCT '{"title": "Check the duct", "panels": ["191AL"]}'
     call $pat POST /visits '{"aircraft": "G-ABCD", "title": "C check"}'
     call $pat POST /visits/1/jobs '{"template": "PUMP"}'
     call $pat POST /visits/1/jobs '{"template": "DUCT"}'
+    call $pat GET /visits/1/step-sets
 
-    call $mo GET /visits/1/step-sets          # two sets, since 191AL is shared
+Mo opens both panels. The two jobs now keep 191AL open, so its closing is refused with `jobs_unfinished`.
+
     call $mo POST /step-sets/1/opening
-    call $mo GET /aircraft/G-ABCD/panels/191AL   # both jobs keep it open
-    call $mo POST /step-sets/1/closing        # refused, with jobs_unfinished
+    call $mo POST /step-sets/2/opening
+    call $mo GET /aircraft/G-ABCD/panels/191AL
+    call $mo POST /step-sets/1/closing
+
+Mo finishes the jobs and closes the panels, and Ida passes them. The visit's `work_left` is then all zeros.
+
+    call $mo POST /jobs/1/finish
+    call $mo POST /jobs/2/finish
+    call $mo POST /step-sets/1/closing
+    call $mo POST /step-sets/2/closing
+    call $ida POST /step-sets/1/inspection
+    call $ida POST /step-sets/2/inspection
+    call $pat GET /visits/1
+
+When you're done, `kill $!` stops the server and its database.
 
 ## Routes
-Each takes a bearer token, apart from `GET /healthz`, which doesn't ask the database. Anyone who's signed in may read everything.
+Each takes a bearer token, apart from `GET /healthz`, which doesn't ask the database. Anyone who's signed in may read everything. NOTES.md has the rules that must always hold, and the finer ones that this page leaves out.
 
 | Who | Route | What it does |
 |-|-|-|
@@ -61,12 +76,13 @@ Each takes a bearer token, apart from `GET /healthz`, which doesn't ask the data
 | | `GET /accounts`, `/templates`, `/templates/:code`, `/visits?aircraft=`, `/jobs/:id` | Lists or shows those |
 
 - A panel, an aircraft or a template's code is 1 to 40 capital letters, digits and hyphens. A template has up to 200 panels. A title has up to 200 characters, and a person's name up to 100. A reason has up to 1,000, not all white space, and a rejection may list up to 100 `jobs`.
+- A filter that's empty, as in `?status=`, is ignored.
 - A query parameter that its route doesn't take gets 400, with an error that names it. Writes take none, and `/healthz` ignores its query.
 - A write that's shown with no fields gets 400 unless its body is empty or `{}`, with only JSON's white space in or around the braces. The others get 400 for an unknown field.
 - A panel gets 404 unless a job or a set of that aircraft names it, in any status and any visit. Templates don't count.
 - A list has up to 100 `items`, or fewer with `?limit=`. Pass its `next` as `?after=` to get the rest.
-- A write that's repeated with the same `Idempotency-Key` header within a day is done once, apart from replacing a token.
-- A refusal is a 409 with an `error` and a `code`: `already_signed`, `out_of_order`, `panel_held`, `jobs_unfinished`, `own_work`, `panel_not_open`, `not_behind`, `redo_required`, `wrong_status`, `same_visit`, `other_aircraft`, `aircraft_spelling` or `name_taken`.
+- A write that's repeated with the same `Idempotency-Key` header within a day is done once, apart from replacing a token. A different request with that key gets `key_reused`.
+- A refusal is a 409 with an `error` and a `code`: `already_signed`, `out_of_order`, `panel_held`, `jobs_unfinished`, `own_work`, `panel_not_open`, `not_behind`, `redo_required`, `wrong_status`, `same_visit`, `other_aircraft`, `aircraft_spelling`, `name_taken` or `key_reused`.
 
 ## Spelling an aircraft
 - An aircraft's first visit gets `aircraft_spelling` if it differs only in hyphens from a known aircraft, as `GABCD` does from `G-ABCD`. The error gives the known spelling. Codes are otherwise compared exactly.
@@ -85,10 +101,26 @@ Each takes a bearer token, apart from `GET /healthz`, which doesn't ask the data
 - **Some work may be left, so read its `work_left`.** An opened panel keeps its closing and its inspection, and a rejected one keeps its rework set. A redo job stays planned, with its steps, or stays deferred. Either way it's counted.
 - It's one transaction, and the aircraft's other writes wait for it. 1,500 jobs behind 300 panels take about half a second with 5 panels each, and 10 s with 200 each. Like any request, it has 30 s. If a visit is too large for that, cancel its jobs singly.
 
-## What's proved, checked and tested
-**The proofs stop at the SQL.** They cover what a route decides from the rows that it has read, and what it asks to have saved. It's only tested that its queries find the right rows, that just what it asks for is saved, and that its locks make others wait.
+## Running it in production
+Set `DATABASE_URL` and `ADMIN_TOKEN`, and run `out/main` by itself, with `HOST`, `PORT` and `HOSTS` (the names that it answers to) as you need. It creates its own tables, and several copies can share a database. Each has 16 connections to it, unless you set `SQL_POOL`.
 
-**Proved of every route,** including any that's added later (src/main.stet):
+"Own work" goes by account, so the admin has to give each person just one.
+
+When you upgrade from a build that has no rejections, stop all of its copies first, since it would take a rejected set for a passed one. It won't start again on the upgraded database.
+
+Back it up with `pg_dump`, and restore the whole dump into an empty database. That adds the rules after the rows, some of which they'd refuse as new ones. It also brings back the tokens and roles of that time, so repeat any later changes to those.
+
+## What's proved, checked and tested
+SPEC.md makes four promises. Each is proved of every route, checked again by the database at every commit, and tested.
+
+1. **An opened panel always has a closing task.** An opening and its closing are in one row. It's proved that no route asks to remove a set that it read as opened, and the database refuses to delete one.
+2. **A panel can't be closed while a job needing it is unfinished,** which means planned in that visit. It's proved that a closing is only saved if no planned job was found behind the set, and the database refuses a closed set that has one.
+3. **Signed steps are never deleted.** It's proved that a signature replaces no other, and that no route asks to remove an opened set or to change a finished job. The database refuses to delete or change a signed step or a signed job.
+4. **Nobody inspects their own work.** It's proved that an inspector signed none of the openings, closings and jobs that were found for the set, or for the rejected sets that led to it. The database checks the same from its own rows.
+
+**The proofs stop at the SQL.** They cover what a route decides from the rows that it has read, and what it asks to have saved. It's only tested that its queries find the right rows, that just what it asks for is saved, and that its locks make others wait. The rest of this page has the details.
+
+**Proved of every route,** including any that's added later (src/main.stet, which lists these by the rules in NOTES.md):
 - A panel isn't closed while a planned job is behind its set. That leaves out deferred jobs, and other visits' jobs.
 - A panel isn't opened if another set was found to hold it, which an opened set or a rework set does until it's inspected.
 - Nobody passes or rejects a set if they signed its opening, its closing or one of its jobs, or those of a rejected set that led to it.
@@ -151,5 +183,3 @@ Those say what can't happen. What's allowed is **proved of the functions that de
 | src/database.tests | Sends the database writes that break its rules |
 | test/backup.py | Restores a dump that has inspected sets and two spellings of an aircraft |
 | test/busy_hangar.py | Loads two real copies of the server at once, sends the largest rejection, and calls off 1,500 jobs |
-
-"Own work" goes by account, so the admin has to give each person just one.
