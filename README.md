@@ -5,11 +5,11 @@ This is an HTTP service that plans work in an aircraft hangar, and keeps its dat
 Planners copy job templates into a *visit*, which is one stay of an aircraft in the hangar. The visit gets one *set* of steps for each panel: its opening, its closing and its inspection. As jobs are added, deferred, moved or canceled, needless sets are removed and fresh openings are added. Mechanics and inspectors sign the steps, and can ask which jobs are keeping a panel open. An inspector can reject a panel, which then has rework until it passes.
 
 ## From a plan to a passed panel
-You need Stet, Postgres 14 or later, bash, openssl and curl 7.82 or later. In the project's folder, build the service and start it on a new development database. It serves http://127.0.0.1:8080.
+You need Stet, Postgres 14 or later, bash, openssl and curl 7.82 or later. In the project's folder, build the service and start it on a new development database. It serves http://127.0.0.1:8080, and the last line here waits for that.
 
     stet release
     export ADMIN_TOKEN=$(openssl rand -hex 16)
-    DATA=$(mktemp -d) kit/bin/with-database out/main &
+    DATA=$(mktemp -d) kit/bin/with-database out/main > server.log 2>&1 &
     curl -s --retry 60 --retry-delay 1 --retry-connrefused 127.0.0.1:8080/healthz
 
 The admin adds a planner, a mechanic and an inspector, and gives each a token.
