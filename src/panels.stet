@@ -2,15 +2,17 @@
 // visit has opened is off whichever visit the caller is working in.
 import error
 import json { Json }
+import sql
 import server/db { Page, Tx }
 import server/http
 import server/owned
 import server/verbs { Verbs }
-import ./access { Login }
+import ./access { Jobs, Login }
 import ./jobs { Job }
 import ./names { Code }
 import ./queries { NoFilter, PageReader }
 import ./step_sets { SetView }
+import ./steps { StepSet }
 import ./visits
 
 pub fn add_routes(edit router: http.Router<Login>) {
@@ -40,15 +42,18 @@ fn show_panel(
     }
   }
 
-  // A rework set may have jobs before it's opened, but they aren't keeping it open. Its empty page
-  // is still asked for, since that's what refuses a bad `after`.
-  open_sets: List<Int> = if set.is_open() { [set.id] } else { [] }
-  planned = jobs.relying_on(open_sets).where("status = 'planned'")
   PanelView {
     is_open: set.is_open(),
     step_set: step_sets.view(set),
-    kept_open_by: tx.page<Job>(planned, "id", paging.page()),
+    kept_open_by: tx.page<Job>(jobs_keeping_open(set), "id", paging.page()),
   }
+}
+
+// A rework set may have jobs before it's opened, but they aren't keeping it open. The empty page of
+// a set that isn't open is still asked for, since that's what refuses a bad `after`.
+fn jobs_keeping_open(set: StepSet) -> sql.Rows<Jobs> {
+  if not set.is_open() { return access.jobs().where("false") }
+  jobs.relying_on([set.id]).where("status = 'planned'")
 }
 
 // Fails with 404 unless a set or a job names the panel, in any of the aircraft's visits.
